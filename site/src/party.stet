@@ -1,0 +1,109 @@
+// One night at one ball. Only `splash` can change who adores what.
+import math { pi, tau }
+import random
+import ./cast { Character }
+import ./floor { Floor, Person }
+import ./hearts { Hearts }
+import ./season { Ball }
+import ./things { Thing }
+import ./vector { Vector }
+
+pub data Splash { guest: Int, thing: Thing, seconds: F64 }
+pub type Ending = ring_closed | potion_spent | dawn
+
+pub type Party {
+  pub readonly ball: Ball,
+  pub readonly roster: List<Character>,
+  pub readonly floor: Floor,
+  pub readonly hearts: Hearts,
+  pub readonly splashes: List<Splash> = [],
+  pub readonly seconds: F64 = 0.0,
+  pub readonly ending: Ending? = none,
+}
+  claim @floor.guests.size == @hearts.crushes.size > 0
+  // The night is won when every guest is in one ring, and only then.
+  claim (@ending == Ending.ring_closed) == @hearts.is_one_ring()
+  // Nobody pours more potion than there is.
+  claim @splashes.size <= @ball.drops and (@splashes.size < @ball.drops or @ending is not none)
+
+pub fn Party.new(ball: Ball, seed: Int) -> Party {
+  var rng = random.new(seed)
+  guests = List.filled_by(ball.guest_count, guest => arrival(guest, ball.guest_count))
+  waiter = Person { position: Vector { y: 232.0 }, facing: pi }
+  Party {
+    ball,
+    roster: rng.sample(Character.all, ball.guest_count),
+    floor: Floor { guests, waiter, props: ball.props() },
+    hearts: Hearts(ball.guest_count),
+  }
+}
+
+// The guests start out evenly spread, with a gap in front of the waiter.
+fn arrival(guest: Int, guest_count: Int) -> Person {
+  angle = pi / 2.0 + tau * (F64(guest) + 1.0) / (F64(guest_count) + 1.0)
+  Person {
+    position: Vector.polar(angle, if guest % 2 == 0 { 170.0 } else { 125.0 }),
+    facing: angle + 2.0,
+  }
+}
+
+pub fn Party.drops_left(self) -> Int { @ball.drops - @splashes.size }
+
+// Splashes the guest who's nearest the waiter. Once the night is over, it does nothing.
+pub fn Party.splash(edit self) -> Splash? {
+  claim (result is none) == (old @ending is not none)
+  claim if result is none { identical(self, old self) }
+  claim identical(@floor, old @floor)
+  claim if result is some(splash) {
+    0 <= splash.guest < @floor.guests.size
+      and (not any guest in 0..@floor.guests.size {
+        @floor.distance_from_waiter(guest) < @floor.distance_from_waiter(splash.guest)
+      })
+  }
+
+  claim if result is some(splash) { @floor.is_first_in_sight(splash.guest, splash.thing) }
+  claim if result is some(splash) {
+    every guest, crush in @hearts.crushes {
+      if guest == splash.guest {
+        crush == splash.thing
+      } else {
+        crush == old @hearts.crushes[guest]
+      }
+    }
+  }
+
+  claim if result is some(splash) { identical(@splashes, old @splashes + [splash]) }
+
+  if @ending is not none { return none }
+  guest = @floor.nearest_guest()
+  splash = Splash { guest, thing: @floor.first_in_sight(guest), seconds: @seconds }
+  @hearts.fall_for(guest, splash.thing)
+  @splashes.push(splash)
+  if @splashes.size == @ball.drops { @ending = :potion_spent }
+  if @hearts.is_one_ring() { @ending = :ring_closed }
+  splash
+}
+
+// The party moves in short, equal steps, so that it plays the same on every screen.
+pub const step_seconds = 1.0 / 60.0
+
+pub fn Party.step(edit self) {
+  claim identical(@hearts, old @hearts) and identical(@splashes, old @splashes)
+  claim if old @ending is not none { @ending == old @ending }
+
+  if @ending is not none { return }
+  @seconds += step_seconds
+  if @seconds >= @ball.seconds { @ending = :dawn }
+}
+
+// A closed ring earns one heart, or two with no more than two drops wasted, or three with none.
+pub fn Party.rating(self) -> Int {
+  claim 0 <= result <= 3 and (result > 0) == @hearts.is_one_ring()
+
+  if @ending != Ending.ring_closed { return 0 }
+  match @splashes.size - @ball.guest_count {
+    0 => 3
+    1 | 2 => 2
+    else => 1
+  }
+}

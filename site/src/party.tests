@@ -1,0 +1,63 @@
+// Rearranges the room so that the next splash lands on `guest`, who's looking at `thing`, and
+// splashes.
+pub fn arrange(edit party: Party, guest: Int, thing: Thing) {
+  for i, edit person in party.floor.guests {
+    person.position = Vector { x: F64(i) * 40.0, y: -900.0 }
+  }
+
+  target = party.floor.disc_of(thing)?.center else Vector { y: 900.0 }
+  party.floor.guests[guest] = Person { position: target + Vector { y: 45.0 }, facing: -pi / 2.0 }
+  if thing == :wallpaper { party.floor.guests[guest].facing = pi / 2.0 }
+  if thing != :waiter {
+    party.floor.waiter.position = target + Vector { x: 40.0, y: 70.0 }
+  }
+
+  expect party.splash() == Splash { guest, thing, seconds: party.seconds }
+}
+
+pub fn let_pass(edit party: Party, seconds: Int) {
+  for _ in 0..seconds * 60 { party.step() }
+}
+
+fn close_ring(edit party: Party) {
+  for guest in 0..4 { arrange(edit party, guest, :guest((guest + 1) % 4)) }
+}
+
+test "every ball starts with different guests, none of them in love" {
+  ball = each(Ball.all)
+  party = Party(ball, 1)
+  expect Set.of(party.roster).size == ball.guest_count
+  expect party.hearts.crushes.all(crush => crush is none)
+}
+
+test "a second splash replaces the first attachment, and costs a second drop" {
+  var party = Party(:vicarage, 1)
+  arrange(edit party, 2, :prop(:coat_rack))
+  arrange(edit party, 2, :guest(0))
+  expect party.hearts.crushes == [none, none, Thing.guest(0), none]
+  expect party.drops_left() == 8
+}
+
+test "a closed ring is rated by the drops that were wasted" {
+  (wasted, rating) = each((0, 3), (1, 2), (2, 2), (3, 1), (6, 1))
+  var party = Party(:vicarage, 1)
+  for _ in 0..wasted { arrange(edit party, 0, :wallpaper) }
+  close_ring(edit party)
+  expect party.ending == Ending.ring_closed and party.rating() == rating
+}
+
+test "the night ends when the potion is spent" {
+  var party = Party(:vicarage, 1)
+  for _ in 0..10 { arrange(edit party, 0, :waiter) }
+  expect party.ending == Ending.potion_spent and party.rating() == 0
+  expect party.splash() is none
+}
+
+test "the night ends at dawn" {
+  var party = Party(:vicarage, 1)
+  let_pass(edit party, 119)
+  expect party.ending is none
+  let_pass(edit party, 2)
+  expect party.ending == Ending.dawn
+  expect party.splash() is none
+}
