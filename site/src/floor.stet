@@ -5,7 +5,16 @@ import ./vector { Vector }
 pub const floor_radius = 330.0
 pub const person_radius = 19.0
 
-pub data Person { position: Vector, facing: F64 = 0.0 }
+// A free guest heads for `goal` until their `patience` runs out. `stride` is how far they've
+// walked.
+pub data Person {
+  position: Vector,
+  facing: F64 = 0.0,
+  goal: Vector = Vector {},
+  patience: F64 = 0.0,
+  stride: F64 = 0.0,
+}
+
 pub data Floor { guests: List<Person>, waiter: Person, props: Map<Prop, Vector> = Map() }
 
 // To someone who's looking at it, each thing is a disc on the floor.

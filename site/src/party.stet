@@ -1,8 +1,9 @@
 // One night at one ball. Only `splash` can change who adores what.
 import math { pi, tau }
-import random
+import random { Rng }
 import ./cast { Character }
 import ./floor { Floor, Person }
+import ./footwork { step_seconds }
 import ./hearts { Hearts }
 import ./season { Ball }
 import ./things { Thing }
@@ -19,6 +20,7 @@ pub type Party {
   pub readonly splashes: List<Splash> = [],
   pub readonly seconds: F64 = 0.0,
   pub readonly ending: Ending? = none,
+  rng: Rng,
 }
   claim @floor.guests.size == @hearts.crushes.size > 0
   // The night is won when every guest is in one ring, and only then.
@@ -30,9 +32,11 @@ pub fn Party.new(ball: Ball, seed: Int) -> Party {
   var rng = random.new(seed)
   guests = List.filled_by(ball.guest_count, guest => arrival(guest, ball.guest_count))
   waiter = Person { position: Vector { y: 232.0 }, facing: pi }
+  roster = rng.sample(Character.all, ball.guest_count)
   Party {
     ball,
-    roster: rng.sample(Character.all, ball.guest_count),
+    roster,
+    rng,
     floor: Floor { guests, waiter, props: ball.props() },
     hearts: Hearts(ball.guest_count),
   }
@@ -84,16 +88,16 @@ pub fn Party.splash(edit self) -> Splash? {
   splash
 }
 
-// The party moves in short, equal steps, so that it plays the same on every screen.
-pub const step_seconds = 1.0 / 60.0
-
+// Lets a moment pass. The dancing goes on after the night has been decided.
 pub fn Party.step(edit self) {
   claim identical(@hearts, old @hearts) and identical(@splashes, old @splashes)
   claim if old @ending is not none { @ending == old @ending }
 
-  if @ending is not none { return }
   @seconds += step_seconds
-  if @seconds >= @ball.seconds { @ending = :dawn }
+  footwork.move_cat(edit @floor, @seconds)
+  footwork.move_guests(edit @floor, @hearts, none, edit @rng, @seconds)
+  footwork.make_room(edit @floor)
+  if @ending is none and @seconds >= @ball.seconds { @ending = :dawn }
 }
 
 // A closed ring earns one heart, or two with no more than two drops wasted, or three with none.
