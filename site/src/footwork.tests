@@ -1,17 +1,24 @@
+import random
 import ./party { Party, arrange, let_pass }
 import ./things { Thing }
 
-fn gap(party: Party, guest: Int, thing: Thing) -> F64 {
-  disc = party.floor.disc_of(thing) else panic("it isn't here")
-  party.floor.guests[guest].position.distance_to(disc.center)
+// Moves the guests with no waiter making his rounds, since he'd hold some up and wave others back.
+fn mingle(edit floor: Floor, hearts: Hearts, from: Int, to: Int) {
+  var rng = random.new(from)
+  for step in from * 60..to * 60 {
+    move_cat(edit floor, F64(step) * step_seconds)
+    move_guests(edit floor, hearts, none, edit rng, F64(step) * step_seconds)
+    make_room(edit floor)
+  }
 }
 
 test "free guests mill about, and stay in the room" {
-  var party = Party(:royal, each(0..3))
-  start = copy party.floor.guests
-  let_pass(edit party, 12)
-  for guest, person in party.floor.guests {
-    expect person.position.distance_to(start[guest].position) > 40.0
+  party = Party(:royal, 1)
+  var floor = copy party.floor
+  start = each(0..3)
+  mingle(edit floor, party.hearts, start, start + 12)
+  for guest, person in floor.guests {
+    expect person.position.distance_to(party.floor.guests[guest].position) > 40.0
     expect person.position.length() < floor_radius
   }
 }
@@ -21,10 +28,12 @@ test "a smitten guest keeps up with whatever they adore" {
     each(Thing.guest(3), Thing.prop(:coat_rack), Thing.prop(:swan), Thing.prop(:cat), Thing.waiter)
   var party = Party(:royal, 1)
   arrange(edit party, 0, thing)
-  let_pass(edit party, 10)
-  for _ in 0..15 {
-    let_pass(edit party, 1)
-    expect gap(party, 0, thing) < 120.0
+  var floor = copy party.floor
+  mingle(edit floor, party.hearts, 0, 10)
+  for second in 10..25 {
+    mingle(edit floor, party.hearts, second, second + 1)
+    beloved = floor.disc_of(thing) else panic("it isn't here")
+    expect floor.guests[0].position.distance_to(beloved.center) < 120.0
   }
 }
 

@@ -5,9 +5,11 @@ import ./cast { Character }
 import ./floor { Floor, Person }
 import ./footwork { step_seconds }
 import ./hearts { Hearts }
+import ./matchmaking
 import ./season { Ball }
 import ./things { Thing }
 import ./vector { Vector }
+import ./waiter { Rounds }
 
 pub data Splash { guest: Int, thing: Thing, seconds: F64 }
 pub type Ending = ring_closed | potion_spent | dawn
@@ -20,6 +22,8 @@ pub type Party {
   pub readonly splashes: List<Splash> = [],
   pub readonly seconds: F64 = 0.0,
   pub readonly ending: Ending? = none,
+  pub readonly good_matches: List<List<Int>>,
+  pub readonly rounds: Rounds = Rounds(),
   rng: Rng,
 }
   claim @floor.guests.size == @hearts.crushes.size > 0
@@ -31,14 +35,16 @@ pub type Party {
 pub fn Party.new(ball: Ball, seed: Int) -> Party {
   var rng = random.new(seed)
   guests = List.filled_by(ball.guest_count, guest => arrival(guest, ball.guest_count))
-  waiter = Person { position: Vector { y: 232.0 }, facing: pi }
+  at_the_door = Person { position: Vector { y: 232.0 }, facing: pi }
+  hearts = Hearts(ball.guest_count)
   roster = rng.sample(Character.all, ball.guest_count)
   Party {
     ball,
     roster,
     rng,
-    floor: Floor { guests, waiter, props: ball.props() },
-    hearts: Hearts(ball.guest_count),
+    floor: Floor { guests, waiter: at_the_door, props: ball.props() },
+    good_matches: matchmaking.good_matches(hearts),
+    hearts,
   }
 }
 
@@ -52,6 +58,12 @@ fn arrival(guest: Int, guest_count: Int) -> Person {
 }
 
 pub fn Party.drops_left(self) -> Int { @ball.drops - @splashes.size }
+
+// Says whether a splash at this moment would bring the ring closer.
+pub fn Party.is_good_moment(self) -> Bool {
+  guest = @floor.nearest_guest()
+  @floor.first_in_sight(guest) is :guest(other) and @good_matches[guest].has(other)
+}
 
 // Splashes the guest who's nearest the waiter. Once the night is over, it does nothing.
 pub fn Party.splash(edit self) -> Splash? {
@@ -83,6 +95,8 @@ pub fn Party.splash(edit self) -> Splash? {
   splash = Splash { guest, thing: @floor.first_in_sight(guest), seconds: @seconds }
   @hearts.fall_for(guest, splash.thing)
   @splashes.push(splash)
+  @good_matches = matchmaking.good_matches(@hearts)
+  @rounds.leave(guest)
   if @splashes.size == @ball.drops { @ending = :potion_spent }
   if @hearts.is_one_ring() { @ending = :ring_closed }
   splash
@@ -95,8 +109,9 @@ pub fn Party.step(edit self) {
 
   @seconds += step_seconds
   footwork.move_cat(edit @floor, @seconds)
-  footwork.move_guests(edit @floor, @hearts, none, edit @rng, @seconds)
+  footwork.move_guests(edit @floor, @hearts, @rounds.guest_at_tray(), edit @rng, @seconds)
   footwork.make_room(edit @floor)
+  @rounds.step(edit @floor, @good_matches, @ball.glance)
   if @ending is none and @seconds >= @ball.seconds { @ending = :dawn }
 }
 

@@ -55,7 +55,7 @@ test "the night ends when the potion is spent" {
 
 test "the night ends at dawn" {
   var party = Party(:vicarage, 1)
-  let_pass(edit party, 119)
+  let_pass(edit party, 89)
   expect party.ending is none
   let_pass(edit party, 2)
   expect party.ending == Ending.dawn

@@ -5,10 +5,10 @@ import ./vector { Vector }
 // `drops` is how many splashes the potion holds, and `seconds` is the time until dawn. `glance` is
 // how many seconds a guest's eye rests on each thing, which is the player's window to press.
 pub table Ball | title: Str            | guest_count: Size | drops: Size | seconds: F64 | glance: F64 {
-  vicarage     | "The Vicarage Hop"    | 4                 | 10          | 120.0        | 0.95
-  soiree       | "The Rose Soirée"     | 6                 | 12          | 150.0        | 0.72
-  regimental   | "The Regimental Ball" | 8                 | 14          | 180.0        | 0.56
-  winter       | "The Winter Gala"     | 10                | 16          | 210.0        | 0.46
+  vicarage     | "The Vicarage Hop"    | 4                 | 10          | 90.0         | 0.8
+  soiree       | "The Rose Soirée"     | 6                 | 12          | 120.0        | 0.62
+  regimental   | "The Regimental Ball" | 8                 | 14          | 150.0        | 0.52
+  winter       | "The Winter Gala"     | 10                | 16          | 210.0        | 0.45
   royal        | "The Royal Ball"      | 12                | 18          | 240.0        | 0.38
 }
 

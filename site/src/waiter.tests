@@ -1,0 +1,69 @@
+import random
+import ./party { Ending, Party, arrange, let_pass }
+import ./season { Ball }
+
+// Plays as a person would, who presses a little while after the moment looks good. They hold back
+// only if it passes soon enough for them to notice.
+fn play(edit party: Party, reaction: F64, seed: Int) {
+  var rng = random.new(seed)
+  while party.ending is none {
+    party.step()
+    if not party.is_good_moment() or party.rounds.guest_at_tray() is none { continue }
+    var delay = reaction * (0.7 + 0.6 * rng.float())
+    while delay > 0.0 and (party.is_good_moment() or delay < reaction * 0.6) {
+      party.step()
+      delay -= step_seconds
+    }
+
+    if delay <= 0.0 { _ = party.splash() }
+  }
+}
+
+test "someone with quick reactions can close the ring at every ball" {
+  set_time_limit(2m)
+  seed = each(0..6)
+  var party = Party(each(Ball.all), seed)
+  play(edit party, 0.22, seed)
+  expect party.ending == Ending.ring_closed
+}
+
+test "someone with slow reactions can still win the first ball" {
+  seed = each(0..6)
+  var party = Party(:vicarage, seed)
+  play(edit party, 0.55, seed)
+  expect party.ending == Ending.ring_closed
+}
+
+test "pressing without looking doesn't win" {
+  var party = Party(:soiree, each(0..6))
+  while party.ending is none {
+    let_pass(edit party, 3)
+    _ = party.splash()
+  }
+
+  expect party.ending == Ending.potion_spent
+}
+
+// While everyone is wanted, it's chance whom he hurries past. The next test has only one to find.
+test "left alone, the waiter laps the room, and doesn't stay with the same few guests" {
+  var party = Party(:soiree, each(0..3)), offered = Set<Int>(), turned = 0.0
+  while party.ending is none {
+    before = party.floor.waiter.position.angle()
+    party.step()
+    turned += turn_toward(before, party.floor.waiter.position.angle(), pi) - before
+    if party.rounds.guest_at_tray() is some(guest) { offered.add(guest) }
+  }
+
+  expect offered.size >= 5 and turned > 2.0 * tau
+}
+
+test "he comes back for a guest who's been left courting something" {
+  thing =
+    each(Thing.prop(:coat_rack), Thing.prop(:swan), Thing.prop(:cat), Thing.waiter, Thing.wallpaper)
+  var party = Party(:royal, 2)
+  for guest in 1..12 { arrange(edit party, guest, :guest(guest - 1)) }
+  arrange(edit party, 0, thing)
+  let_pass(edit party, 5)
+  play(edit party, 0.1, 0)
+  expect party.ending == Ending.ring_closed and party.seconds < 90.0
+}
