@@ -1,0 +1,31 @@
+// The canvas, and the loop that paints it.
+import browser
+import ./art/scene
+import ./game
+
+pub view Ballroom() {
+  <canvas
+    id="ballroom"
+    role="img"
+    aria-label="The ballroom"
+    on.mount={await keep_painting(element)}
+  ></canvas>
+}
+
+fn keep_painting(canvas: HTMLCanvasElement) {
+  pen = canvas.get_context("2d") else return
+  loop {
+    match_screen(canvas)
+    scene.draw_scene(pen, game.party)
+    _ = await Window.next_frame()
+  }
+}
+
+// Gives the canvas a pixel for each of the screen's, up to a density past which nobody could tell.
+fn match_screen(canvas: HTMLCanvasElement) {
+  density = min(window.device_pixel_ratio, 2.0)
+  width = (F64(canvas.client_width) * density).to_int_clamped(1, 8192)
+  height = (F64(canvas.client_height) * density).to_int_clamped(1, 8192)
+  if canvas.width != width { canvas.width = width }
+  if canvas.height != height { canvas.height = height }
+}
