@@ -1,8 +1,10 @@
 // Puts the whole picture together, from the back of the room to the front.
 import browser
 import ../party { Party }
+import ../things { Thing }
 import ./camera { Camera }
-import ./pen { Pen }
+import ./pen { Pen, at }
+import ./people { Mood }
 import ./room
 
 pub fn draw_scene(pen: Pen, party: Party) {
@@ -15,4 +17,32 @@ pub fn draw_scene(pen: Pen, party: Party) {
   pen.line_join = :round
   lateness = min(party.seconds / party.ball.seconds, 1.0)
   room.draw_room(pen, camera, party.ball, lateness, party.seconds)
+  draw_company(pen, camera, party)
+}
+
+fn draw_company(pen: Pen, camera: Camera, party: Party) {
+  placed =
+    party.floor.things().filter_map(thing => (thing, (try party.floor.disc_of(thing)).center))
+  for (thing, place) in placed.sorted_by(((_, place)) => place.y) {
+    at(pen, camera.project(place), () => draw_thing(pen, party, thing))
+  }
+}
+
+fn draw_thing(pen: Pen, party: Party, thing: Thing) {
+  match thing {
+    :guest(guest) => {
+      person = party.floor.guests[guest]
+      people.draw_guest(pen, party.roster[guest], person, mood_of(party, guest), party.seconds)
+    }
+    :waiter => {
+      fullness = F64(party.drops_left()) / F64(party.ball.drops)
+      people.draw_waiter(pen, party.floor.waiter, fullness, party.seconds)
+    }
+    :prop(_) | :wallpaper => return
+  }
+}
+
+fn mood_of(party: Party, guest: Int) -> Mood {
+  if party.hearts.crushes[guest] is none { return :calm }
+  if party.hearts.loop_through(guest).is_empty() { :smitten } else { :dancing }
 }
