@@ -1,10 +1,12 @@
 // Puts the whole picture together, from the back of the room to the front.
 import browser
+import ../matchmaking { admirer_count }
 import ../party { Party }
 import ../things { Thing }
 import ./camera { Camera }
 import ./pen { Pen, at }
 import ./people { Mood }
+import ./props
 import ./room
 
 pub fn draw_scene(pen: Pen, party: Party) {
@@ -38,7 +40,8 @@ fn draw_thing(pen: Pen, party: Party, thing: Thing) {
       fullness = F64(party.drops_left()) / F64(party.ball.drops)
       people.draw_waiter(pen, party.floor.waiter, fullness, party.seconds)
     }
-    :prop(_) | :wallpaper => return
+    :prop(prop) => props.draw_prop(pen, prop, admirer_count(party.hearts, thing) > 0, party.seconds)
+    :wallpaper => return
   }
 }
 
