@@ -8,6 +8,7 @@
   --gold: #f2c14e;
   --rose: #ff5d9e;
   --cream: #fff6e6;
+  --blue: #b5d2ff;
   --faded: #cdb3c6;
   --font-sans: "Iowan Old Style", "Palatino Linotype", Palatino, Georgia, "Liberation Serif", serif;
   --font-heading: var(--font-sans);
@@ -18,10 +19,25 @@ body { margin: 0; background: var(--night) }
 
 .game {
   display: grid;
+  grid-template:
+    "header header" auto
+    "stage side" minmax(0, 1fr)
+    "controls side" auto / minmax(0, 1fr) 16rem;
   height: 100dvh;
   color: var(--cream);
-  background: radial-gradient(ellipse at 45% 50%, #41193f, var(--night) 75%);
+  background: radial-gradient(ellipse at 42% 50%, #41193f, var(--night) 75%);
 }
 
-.stage { position: relative; min-height: 0 }
+.game > header {
+  grid-area: header;
+  display: flex;
+  align-items: center;
+  gap: 1.5rem;
+  padding: 0.5rem 1.25rem;
+  border-bottom: 1px solid rgb(242 193 78 / 0.25);
+}
+
+.game > header h1 { flex: 1; margin: 0; font-size: 1.5rem; font-style: italic; color: var(--gold) }
+
+.stage { grid-area: stage; position: relative; touch-action: manipulation; user-select: none }
 #ballroom { position: absolute; width: 100%; height: 100% }

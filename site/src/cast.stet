@@ -9,7 +9,7 @@ pub table Character | name: Str              | pronoun: Str | color: Literal {
   admiral           | "Admiral Fathom"       | "his"        | "#2f55c8"
   debutante         | "Lady Marzipan"        | "her"        | "#ff9ec4"
   poet              | "Mr. Dactyl"           | "his"        | "#86b83c"
-  widow             | "the Widow Thrice"     | "her"        | "#3b3350"
+  widow             | "the Widow Thrice"     | "her"        | "#1f1a2e"
   banker            | "Lord Tuppence"        | "his"        | "#8a8f9e"
   explorer          | "Dame Hilda Yonder"    | "her"        | "#ff8a3c"
   professor         | "Professor Ibid"       | "his"        | "#4cc3e8"

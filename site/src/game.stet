@@ -7,6 +7,8 @@ pub var party = new_party(:vicarage)
 
 fn new_party(ball: Ball) -> Party { Party(ball, Random.below(1_000_000)) }
 
+pub fn splash() { _ = @party.splash() }
+
 task keep_time {
   var last_frame = await Window.next_frame(), owed = 0.0
   loop {

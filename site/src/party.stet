@@ -59,6 +59,12 @@ fn arrival(guest: Int, guest_count: Int) -> Person {
 
 pub fn Party.drops_left(self) -> Int { @ball.drops - @splashes.size }
 
+// The clock stops at the splash that ends the night, though the dancing goes on.
+pub fn Party.seconds_left(self) -> F64 {
+  if @ending is none or @ending == Ending.dawn { return max(@ball.seconds - @seconds, 0.0) }
+  @ball.seconds - (@splashes.last()?.seconds else 0.0)
+}
+
 // Says whether a splash at this moment would bring the ring closer.
 pub fn Party.is_good_moment(self) -> Bool {
   guest = @floor.nearest_guest()

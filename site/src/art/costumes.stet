@@ -59,8 +59,8 @@ pub fn draw_hat(pen: Pen, character: Character) {
     }
     :widow => {
       line(pen, "#9a7fd0", 4.0, "M3-16Q8-30 19-26")
-      oval(pen, "#4b4066", 0.0, -10.0, 21.0, 4.5)
-      shape(pen, "#4b4066", "M-9-11Q-9-20 0-20Q9-20 9-11Z")
+      oval(pen, "#241d33", 0.0, -10.0, 21.0, 4.5)
+      shape(pen, "#241d33", "M-9-11Q-9-20 0-20Q9-20 9-11Z")
     }
     :banker => {
       shape(pen, ink, "M-9-9L-10-29H10L9-9ZM-16-7Q0-13 16-7Q0-5-16-7Z")

@@ -135,5 +135,5 @@ fn draw_features(pen: Pen, mood: Mood, seconds: F64) {
     }
   }
 
-  line(pen, "#7a2338", 1.2, if mood == :calm { "M-2 7.5H2" } else { "M-3 7Q0 10.5 3 7" })
+  line(pen, "#7a2338", 1.2, if mood == :calm { "M-2 7.3Q0 8.8 2 7.3" } else { "M-3 7Q0 10.5 3 7" })
 }

@@ -10,10 +10,10 @@ data Decor { paper: Literal, stripe: Literal, curtain: Literal, boards: Literal,
 
 table decor(ball: Ball) -> Decor {
   :vicarage   => Decor { paper: "#2f5d55", stripe: "#3a6d63", curtain: "#a8324a", boards: "#6b3d2b", inlay: "#784632" }
-  :soiree     => Decor { paper: "#8d3f5e", stripe: "#9e4c6c", curtain: "#f0c9b8", boards: "#55293a", inlay: "#633244" }
-  :regimental => Decor { paper: "#7d2327", stripe: "#8f2e30", curtain: "#22325e", boards: "#4a3028", inlay: "#583a2f" }
-  :winter     => Decor { paper: "#4a6f99", stripe: "#587ea8", curtain: "#dceaf5", boards: "#2b3a58", inlay: "#344668" }
-  :royal      => Decor { paper: "#47286f", stripe: "#553381", curtain: "#d9a63c", boards: "#2d2140", inlay: "#3c2d52" }
+  :soiree     => Decor { paper: "#8d3f5e", stripe: "#9e4c6c", curtain: "#f0c9b8", boards: "#65384a", inlay: "#734255" }
+  :regimental => Decor { paper: "#7d2327", stripe: "#8f2e30", curtain: "#22325e", boards: "#5a4034", inlay: "#684b3c" }
+  :winter     => Decor { paper: "#4a6f99", stripe: "#587ea8", curtain: "#dceaf5", boards: "#3b4f75", inlay: "#465c85" }
+  :royal      => Decor { paper: "#47286f", stripe: "#553381", curtain: "#d9a63c", boards: "#473763", inlay: "#564475" }
 }
 
 const bay_count = 9

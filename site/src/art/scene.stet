@@ -4,9 +4,11 @@ import ../matchmaking { admirer_count }
 import ../party { Party }
 import ../things { Thing }
 import ./camera { Camera }
+import ./gaze
 import ./pen { Pen, at }
 import ./people { Mood }
 import ./props
+import ./ribbons
 import ./room
 
 pub fn draw_scene(pen: Pen, party: Party) {
@@ -19,7 +21,10 @@ pub fn draw_scene(pen: Pen, party: Party) {
   pen.line_join = :round
   lateness = min(party.seconds / party.ball.seconds, 1.0)
   room.draw_room(pen, camera, party.ball, lateness, party.seconds)
+  if party.ending is none { gaze.draw_beam(pen, camera, party) }
+  ribbons.draw_ribbons(pen, camera, party)
   draw_company(pen, camera, party)
+  if party.ending is none { gaze.draw_hopefuls(pen, camera, party) }
 }
 
 fn draw_company(pen: Pen, camera: Camera, party: Party) {

@@ -1,0 +1,77 @@
+// Shows what a splash would do: who's nearest the waiter, and what they're looking at.
+import browser
+import math { tau }
+import ../floor { floor_radius }
+import ../party { Party }
+import ../vector { Vector }
+import ./camera { Camera }
+import ./pen { Pen, at, cream, gold, heart_outline, ink, line, rose, shape }
+
+const good_tint = "255 214 64"
+const other_tint = "200 220 255"
+
+// The beam lies on the floor, so it's drawn before anything that stands there.
+pub fn draw_beam(pen: Pen, camera: Camera, party: Party) {
+  guest = party.floor.nearest_guest()
+  viewer = party.floor.guests[guest]
+  seen = party.floor.first_in_sight(guest)
+  length =
+    party.floor.sight_distance(guest, seen) else distance_to_wall(viewer.position, viewer.facing)
+  is_good = party.is_good_moment()
+  tint = if is_good { good_tint } else { other_tint }
+
+  pen.save()
+  pen.scale(1.0, camera.tilt)
+  if party.rounds.guest_at_tray() != guest { pen.global_alpha = 0.45 }
+  if party.floor.disc_of(seen) is some(disc) {
+    spotlight(pen, tint, disc.center, disc.radius + 12.0)
+  }
+
+  at(pen, viewer.position, () => draw_ray(pen, tint, length, is_good), lean: viewer.facing)
+  spotlight(pen, "255 93 158", viewer.position, 29.0)
+  pen.restore()
+}
+
+fn distance_to_wall(eye: Vector, facing: F64) -> F64 {
+  direction = Vector.polar(facing)
+  along = eye.x * direction.x + eye.y * direction.y
+  (along * along + floor_radius * floor_radius - eye.length() * eye.length()).sqrt() - along
+}
+
+// A good match makes the line solid as well as gold, for those who can't tell the colors apart.
+fn draw_ray(pen: Pen, tint: Str, length: F64, is_good: Bool) {
+  tip = max(length - 10.0, 44.0)
+  shape(pen, "rgb({tint} / {if is_good { 0.4 } else { 0.18 }})", "M26-5L{tip + 6.0}-20V20L26 5Z")
+  shape(pen, "rgb({tint})", "M{tip} 0l-16-11v22Z")
+  if not is_good { pen.set_line_dash([2.0, 11.0]) }
+  line(pen, "rgb({tint})", if is_good { 6.0 } else { 4.0 }, "M30 0H{tip - 14.0}")
+}
+
+fn spotlight(pen: Pen, tint: Str, center: Vector, radius: F64) {
+  pen.begin_path()
+  pen.arc(center.x, center.y, radius, 0, tau)
+  pen.fill_style = "rgb({tint} / 0.45)"
+  pen.fill()
+  pen.stroke_style = "rgb({tint})"
+  pen.line_width = 4
+  pen.stroke()
+}
+
+// Hangs a gold heart over each good match, so that the player can see the moment coming.
+pub fn draw_hopefuls(pen: Pen, camera: Camera, party: Party) {
+  guest = party.rounds.guest_at_tray() else return
+  seen = party.floor.first_in_sight(guest)
+  for hopeful in party.good_matches[guest] {
+    is_seen = seen == :guest(hopeful)
+    height = 86.0 + 2.5 * (party.seconds * 4.0 + F64(hopeful)).sin()
+    at(
+      pen,
+      camera.project(party.floor.guests[hopeful].position, height: height),
+      () => {
+        line(pen, if is_seen { cream } else { ink }, 4.0, heart_outline)
+        shape(pen, "rgb({good_tint})", heart_outline)
+      },
+      size: if is_seen { 1.45 } else { 0.7 },
+    )
+  }
+}

@@ -1,0 +1,65 @@
+dt, small, h2 {
+  font-size: 0.68rem;
+  letter-spacing: 0.12em;
+  text-transform: uppercase;
+  white-space: nowrap;
+  color: var(--faded);
+}
+
+.scores { display: flex; gap: 1.5rem; margin: 0; text-align: center }
+.scores div { min-width: 5.5rem }
+.scores dd { margin: 0; font-size: 1.3rem; font-weight: 700; line-height: 1.15; font-variant-numeric: lining-nums tabular-nums }
+.scores .low dd { color: #ff8f7a }
+
+.controls {
+  grid-area: controls;
+  display: grid;
+  grid-template-columns: minmax(0, 1fr) auto minmax(0, 1fr);
+  align-items: center;
+  gap: 1.25rem;
+  padding: 0.25rem 1rem 1rem;
+  user-select: none;
+}
+
+.controls p { display: grid; margin: 0; font-size: 1.2rem; line-height: 1.25; white-space: nowrap }
+.controls p:first-child { text-align: right; color: #ffa3c8 }
+.controls p:last-child { color: var(--blue) }
+.controls.good p:last-child, .controls.good p:last-child small { color: var(--gold) }
+
+#splash {
+  height: 3.2rem;
+  padding: 0 2.6rem;
+  border: 0;
+  border-radius: 2rem;
+  font-size: 1.35rem;
+  font-style: italic;
+  font-weight: 700;
+  color: var(--night);
+  background: var(--rose);
+  transition: none;
+  touch-action: manipulation;
+}
+
+#splash:active { scale: 0.95 }
+.good #splash { background: var(--gold); box-shadow: 0 0 1.5rem rgb(242 193 78 / 0.6) }
+
+.dance-card { grid-area: side; padding: 1rem 1.25rem 1rem 0.5rem; overflow-y: auto }
+.dance-card h2 { margin: 0 0 0.6rem }
+.dance-card ul { display: grid; gap: 0.4rem; margin: 0; padding: 0; list-style: none }
+
+.dance-card li {
+  display: grid;
+  margin: 0;
+  padding: 0.3rem 0.6rem;
+  border-left: 0.4rem solid;
+  border-radius: 0.3rem;
+  font-size: 0.9rem;
+  line-height: 1.25;
+  background: rgb(255 255 255 / 0.08);
+}
+
+.dance-card span { font-style: italic; color: var(--faded) }
+.dance-card .smitten { color: #ffa3c8 }
+.dance-card .lovelorn { color: var(--blue) }
+.dance-card .in-ring { background: rgb(242 193 78 / 0.18) }
+.dance-card .in-ring span { color: var(--gold) }

@@ -1,0 +1,76 @@
+// What surrounds the ballroom during play: the scores, the button and the dance card.
+import ./game
+import ./words { capitalized, minutes_and_seconds, name_of }
+
+pub view Scores() {
+  live ring_size = game.party.hearts.ring().size
+  live drops = game.party.drops_left()
+  live seconds_left = game.party.seconds_left()
+
+  <dl class="scores">
+    <div>
+      <dt>"In the ring"</dt>
+      <dd id="ring">"{@ring_size} of {game.party.roster.size}"</dd>
+    </div>
+    <div class.low={@drops <= 2}>
+      <dt>"Potion"</dt>
+      <dd id="drops">{@drops.with_noun("drop", "drops")}</dd>
+    </div>
+    <div class.low={@seconds_left <= 15.0}>
+      <dt>"Dawn in"</dt>
+      <dd id="time">{minutes_and_seconds(@seconds_left)}</dd>
+    </div>
+  </dl>
+}
+
+// The names on either side of the button say what pressing it would do.
+pub view Controls() {
+  live guest = game.party.floor.nearest_guest()
+  live seen = game.party.floor.first_in_sight(@guest)
+  live is_good = game.party.is_good_moment()
+
+  <div class="controls" class.good={@is_good}>
+    <p>
+      <small>"Nearest guest"</small>
+      <span id="nearest">{capitalized(name_of(game.party, :guest(@guest)))}</span>
+    </p>
+    // Timing is the whole game, so a pointer acts as it goes down. A click with no count is a
+    // key's.
+    <button
+      id="splash"
+      autofocus
+      on.pointerdown={if event.button == 0 { game.splash() }}
+      on.click={if event.click_count == 0 { game.splash() }}
+      on.keydown.enter={if event.repeat { event.prevent_default() }}
+    >
+      "Splash"
+    </button>
+    <p>
+      <small>
+        if @is_good { "Sees a good match" } else { "Is looking at" }
+      </small>
+      <span id="seen">{capitalized(name_of(game.party, @seen))}</span>
+    </p>
+  </div>
+}
+
+pub view DanceCard() {
+  live ring = game.party.hearts.ring()
+
+  <aside class="dance-card" aria-label="Dance card">
+    <h2>"Dance card"</h2>
+    <ul>
+      for guest, character in game.party.roster key guest {
+        <li class.in-ring={@ring.has(guest)} style.border-color={character.color}>
+          <b>{capitalized(character.name)}</b>
+          match game.party.hearts.crushes[guest] {
+            none => <span>"is unattached"</span>
+            some(thing) => <span class={if thing is :guest(_) { "smitten" } else { "lovelorn" }}>
+              "adores {name_of(game.party, thing)}"
+            </span>
+          }
+        </li>
+      }
+    </ul>
+  </aside>
+}
