@@ -16,7 +16,8 @@ fn keep_painting(canvas: HTMLCanvasElement) {
   pen = canvas.get_context("2d") else return
   loop {
     match_screen(canvas)
-    scene.draw_scene(pen, game.party)
+    is_still = Window.matches_media("(prefers-reduced-motion: reduce)")
+    scene.draw_scene(pen, game.party, is_still)
     _ = await Window.next_frame()
   }
 }

@@ -11,6 +11,23 @@ pub fn name_of(party: Party, thing: Thing) -> Text {
   }
 }
 
+// What a guest cries out on falling for something.
+pub fn sigh(party: Party, thing: Thing) -> Text {
+  match thing {
+    :guest(guest) => "Oh, {party.roster[guest].pet_name}!"
+    :prop(:coat_rack) => "So tall! So silent!"
+    :prop(:fern) => "Such fronds!"
+    :prop(:clock) => "That face! Those hands!"
+    :prop(:cake) => "You have so many layers!"
+    :prop(:armor) => "My knight!"
+    :prop(:harp) => "Be still, my heartstrings!"
+    :prop(:swan) => "Why so cold, my love?"
+    :prop(:cat) => "Notice me!"
+    :waiter => "I have waited so long!"
+    :wallpaper => "Those stripes!"
+  }
+}
+
 pub fn capitalized(text: Str) -> Text {
   first = text.first_bytes(1)
   first.upper_ascii() + (text.strip_prefix(first) else "")

@@ -4,6 +4,7 @@ import ../matchmaking { admirer_count }
 import ../party { Party }
 import ../things { Thing }
 import ./camera { Camera }
+import ./flourishes
 import ./gaze
 import ./pen { Pen, at }
 import ./people { Mood }
@@ -11,7 +12,7 @@ import ./props
 import ./ribbons
 import ./room
 
-pub fn draw_scene(pen: Pen, party: Party) {
+pub fn draw_scene(pen: Pen, party: Party, is_still: Bool) {
   (width, height) = (F64(pen.canvas.width), F64(pen.canvas.height))
   camera = Camera.fitting(width, height)
   pen.reset_transform()
@@ -25,6 +26,7 @@ pub fn draw_scene(pen: Pen, party: Party) {
   ribbons.draw_ribbons(pen, camera, party)
   draw_company(pen, camera, party)
   if party.ending is none { gaze.draw_hopefuls(pen, camera, party) }
+  flourishes.draw_flourishes(pen, camera, party, is_still)
 }
 
 fn draw_company(pen: Pen, camera: Camera, party: Party) {
