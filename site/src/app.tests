@@ -69,4 +69,5 @@ test "nobody counts toward the ring until the last match closes it" {
   }
 
   expect text_of(tab, "#ring") == "4 of 4" and tab.count(css(".in-ring")) == 4
+  expect text_of(tab, "#chain") == "4"
 }

@@ -49,13 +49,14 @@ dt, small, h2 {
 
 .dance-card li {
   display: grid;
+  grid-template-columns: auto 1fr;
+  column-gap: 0.5rem;
   margin: 0;
-  padding: 0.3rem 0.6rem;
-  border-left: 0.4rem solid;
-  border-radius: 0.3rem;
+  padding: 0.2rem 0.4rem;
+  border-radius: 0.6rem;
   font-size: 0.9rem;
   line-height: 1.25;
-  background: rgb(255 255 255 / 0.08);
+  background: rgb(255 255 255 / 0.07);
 }
 
 .dance-card span { font-style: italic; color: var(--faded) }

@@ -1,13 +1,20 @@
 // What surrounds the ballroom during play: the scores, the button and the dance card.
 import ./game
+import ./matchmaking
+import ./portrait { Portrait }
 import ./words { capitalized, minutes_and_seconds, name_of }
 
 pub view Scores() {
   live ring_size = game.party.hearts.ring().size
+  live chain_length = matchmaking.longest_chain(game.party.hearts)
   live drops = game.party.drops_left()
   live seconds_left = game.party.seconds_left()
 
   <dl class="scores">
+    <div>
+      <dt>"Longest chain"</dt>
+      <dd id="chain">{@chain_length}</dd>
+    </div>
     <div>
       <dt>"In the ring"</dt>
       <dd id="ring">"{@ring_size} of {game.party.roster.size}"</dd>
@@ -61,7 +68,8 @@ pub view DanceCard() {
     <h2>"Dance card"</h2>
     <ul>
       for guest, character in game.party.roster key guest {
-        <li class.in-ring={@ring.has(guest)} style.border-color={character.color}>
+        <li class.in-ring={@ring.has(guest)}>
+          <Portrait character={character}/>
           <b>{capitalized(character.name)}</b>
           match game.party.hearts.crushes[guest] {
             none => <span>"is unattached"</span>

@@ -38,3 +38,15 @@ pub fn good_matches(hearts: Hearts) -> List<List<Int>> {
 
   matches
 }
+
+// Counts the guests in the longest line of admirers. One guest alone isn't a line.
+pub fn longest_chain(hearts: Hearts) -> Int {
+  var longest = 0
+  for guest in 0..hearts.crushes.size {
+    if hearts.sweetheart(guest) is not none {
+      longest = max(longest, hearts.chain_from(guest).size)
+    }
+  }
+
+  longest
+}

@@ -28,3 +28,9 @@ test "for every party of four, the count is that of the closest ring, and there'
   expect splashes_needed(hearts) == changes.min()
   expect good_matches(hearts).all(matches => matches.is_empty()) == hearts.is_one_ring()
 }
+
+test "a chain is counted in guests, and furniture isn't one" {
+  expect longest_chain(hearts_of("-r--")) == 0
+  expect longest_chain(hearts_of("r01-3")) == 3
+  expect longest_chain(hearts_of("1232")) == 4
+}

@@ -137,3 +137,16 @@ fn draw_features(pen: Pen, mood: Mood, seconds: F64) {
 
   line(pen, "#7a2338", 1.2, if mood == :calm { "M-2 7.3Q0 8.8 2 7.3" } else { "M-3 7Q0 10.5 3 7" })
 }
+
+// Fills a square canvas with a guest's head and shoulders.
+pub fn draw_portrait(pen: Pen, character: Character) {
+  size = F64(pen.canvas.width)
+  pen.line_cap = :round
+  sitter = Person { position: Vector {}, facing: 1.35 }
+  at(
+    pen,
+    Vector { x: size / 2.0, y: size * 1.45 },
+    () => draw_guest(pen, character, sitter, :calm, 0.0),
+    size: size / 54.0,
+  )
+}
