@@ -43,3 +43,8 @@ pub fn minutes_and_seconds(seconds: F64) -> Text {
 
 expect minutes_and_seconds(60.2) == "1:01"
 expect minutes_and_seconds(-3.0) == "0:00"
+
+pub fn spelled(count: Int) -> Text {
+  numbers = "no one two three four five six seven eight nine ten eleven twelve".words().list()
+  if numbers.get(count) is some(word) { word } else { "{count}" }
+}
