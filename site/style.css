@@ -28,6 +28,8 @@ body { margin: 0; background: var(--night) }
   background: radial-gradient(ellipse at 42% 50%, #41193f, var(--night) 75%);
 }
 
+.game.inviting { grid-template: "stage side" minmax(0, 1fr) / minmax(0, 1fr) 24rem }
+
 .game > header {
   grid-area: header;
   display: flex;

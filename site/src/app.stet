@@ -2,6 +2,8 @@ import widgets/shortcuts
 import ./ballroom { Ballroom }
 import ./game
 import ./hud { Controls, DanceCard, Scores }
+import ./invitation { Invitation }
+import ./paper { Paper }
 
 type Shortcut = splash
 
@@ -9,6 +11,7 @@ live commands = [shortcuts.Command { id: Shortcut.splash, label: "Splash", keys:
 var listener = shortcuts.Listener()
 
 fn press_key(event: KeyEvent) {
+  if game.phase != :playing { return }
   shortcut = @listener.press(event, @commands) else return
 
   // A key that's held down would empty the glass in a moment.
@@ -19,15 +22,20 @@ fn press_key(event: KeyEvent) {
 }
 
 view Page() {
-  <main class="game dark" on.keydown={press_key(event)}>
-    <header>
-      <h1>{game.party.ball.title}</h1>
-      <Scores/>
-    </header>
+  <main class="game dark" class.inviting={game.phase == :inviting} on.keydown={press_key(event)}>
     <div class="stage" on.pointerdown={if event.button == 0 { game.splash() }}>
       <Ballroom/>
     </div>
-    <Controls/>
-    <DanceCard/>
+    if game.phase == :inviting {
+      <Invitation/>
+    } else {
+      <header>
+        <h1>{game.party.ball.title}</h1>
+        <Scores/>
+      </header>
+      <Controls/>
+      <DanceCard/>
+    }
+    if game.phase == :morning { <Paper/> }
   </main>
 }

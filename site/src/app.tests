@@ -7,6 +7,8 @@ fn text_of(tab: BrowserTab, selector: Str) -> Text { tab.texts(css(selector)).jo
 fn start_ball() -> BrowserTab {
   tab = open_tab("/")
   tab.set_frame_rate(10)
+  tab.click("Play The Vicarage Hop")
+  wait(500ms)
   tab
 }
 
@@ -70,4 +72,74 @@ test "nobody counts toward the ring until the last match closes it" {
 
   expect text_of(tab, "#ring") == "4 of 4" and tab.count(css(".in-ring")) == 4
   expect text_of(tab, "#chain") == "4"
+}
+
+fn win(tab: BrowserTab) {
+  while not tab.is_visible(css("#ring", text: "4 of 4")) { make_a_match(tab) }
+  expect becomes_true(7s, () => tab.is_visible("The Morning Tattler"))
+  wait(1s)  // The paper spins in.
+}
+
+fn spend_the_potion(tab: BrowserTab) {
+  for _ in 0..10 { tab.press("space") }
+  expect text_of(tab, "#drops") == "0 drops"
+  wait(4s)
+}
+
+test "a double click on Play doesn't spill a drop" {
+  tab = open_tab("/")
+  tab.click("The Royal Ball")
+  tab.click(css("#ballroom"))
+  expect text_of(tab, "h1") == "The Royal Ball" and text_of(tab, "#drops") == "18 drops"
+  expect tab.count(css(".dance-card li", showing: "is unattached")) == 12
+}
+
+test "a win is reported in the paper, which leads on to the next ball" {
+  tab = start_ball()
+  win(tab)
+  expect text_of(tab, ".paper h2") == "Love goes round at the vicarage"
+
+  // The paper and the dance card name the same beloved for each guest.
+  (names, crushes) = (tab.texts(css(".dance-card b")), tab.texts(css(".dance-card span")))
+  stories = tab.texts(css(".notices li"))
+  expect stories.size == 4
+  for i, name in names {
+    beloved = crushes[i].strip_prefix("adores ") else panic("{name} is unattached")
+    expect stories.count(story => story.starts_with(name) and story.contains(beloved)) == 1
+  }
+
+  tab.click("On to The Rose Soirée")
+  expect text_of(tab, "#ring") == "0 of 6" and text_of(tab, "#drops") == "12 drops"
+}
+
+test "when the potion runs out, more presses neither splash nor skip the paper" {
+  tab = start_ball()
+  spend_the_potion(tab)
+  tab.press("space")
+  tab.press("enter")
+  expect text_of(tab, "#opening").contains("ran dry, after 10 drops")
+  expect tab.texts(css(".paper footer button")) == ["All balls", "Copy the column", "Play again"]
+  tab.click("Play again")
+  expect text_of(tab, "#drops") == "10 drops" and text_of(tab, "#time") == "1:30"
+}
+
+test "the clock runs down to dawn, and a quiet night is reported too" {
+  set_time_limit(2m)
+  tab = start_ball()
+  wait(30s)
+  expect text_of(tab, "#time") == "1:00"
+  wait(63s)
+  expect text_of(tab, ".paper h2") == "Nothing whatever happens at ball"
+  expect tab.count(css(".notices li", showing: "went home unattached")) == 4
+  tab.press("escape")
+  expect tab.is_visible("Play The Vicarage Hop")
+}
+
+test "the column can be copied" {
+  tab = start_ball()
+  spend_the_potion(tab)
+  tab.click("Copy the column")
+  expect becomes_true(1s, () => tab.is_visible("Copied"))
+  lines = (tab.copied() else "").lines().map(line => Text(line))
+  expect lines[5..] == tab.texts(css(".notices li"))
 }

@@ -8,14 +8,20 @@ pub data Notice { key guest: Int, attachments: List<Thing>, crush: Thing?, is_in
 // Gives one notice for each guest. Each line of admirers is told from its tail to its head.
 pub fn notices(party: Party) -> List<Notice> {
   claim result.size == party.hearts.crushes.size
-  claim every guest in 0..party.hearts.crushes.size { any notice in result { notice.guest == guest } }
+  claim every guest in 0..party.hearts.crushes.size {
+    any notice in result { notice.guest == guest }
+  }
+
   claim every notice in result {
     0 <= notice.guest < party.hearts.crushes.size
       and notice.crush == party.hearts.crushes[notice.guest]
       and notice.is_in_ring == party.hearts.ring().has(notice.guest)
   }
+
   claim every notice in result {
-    every splash in party.splashes { splash.guest != notice.guest or notice.attachments.has(splash.thing) }
+    every splash in party.splashes {
+      splash.guest != notice.guest or notice.attachments.has(splash.thing)
+    }
   }
 
   order = telling_order(party)

@@ -1,15 +1,51 @@
 // The state of the page, and all that can change it.
+import ./demo
 import ./footwork { step_seconds }
-import ./party { Party }
+import ./party { Ending, Party }
 import ./season { Ball }
 
-pub var party = new_party(:vicarage)
+// While the invitation is showing, the party behind it plays itself.
+pub type Phase = inviting | playing | morning
+
+pub var phase = Phase.inviting
+pub var party = new_party(demo.ball)
+
+// This is how long the room has been on show since the night was decided.
+var encore_seconds = 0.0
 
 fn new_party(ball: Ball) -> Party { Party(ball, Random.below(1_000_000)) }
 
-pub fn splash() { _ = @party.splash() }
+pub fn start(ball: Ball) {
+  open_room(ball)
+  @phase = :playing
+  settle()
+}
+
+pub fn show_invitation() {
+  open_room(demo.ball)
+  @phase = :inviting
+}
+
+fn open_room(ball: Ball) {
+  @party = new_party(ball)
+  @encore_seconds = 0.0
+}
+
+// No splash counts while this runs, or the second half of a double click would spill a drop.
+action settle() {
+  restart if running
+
+  await sleep(400ms)
+}
+
+pub fn splash() {
+  if @phase != :playing or settle.running { return }
+  _ = @party.splash()
+}
 
 task keep_time {
+  run while @phase is :inviting | :playing
+
   var last_frame = await Window.next_frame(), owed = 0.0
   loop {
     now = await Window.next_frame()
@@ -20,8 +56,22 @@ task keep_time {
 
     // Rounding to the nearest step keeps a 60 Hz screen from getting none and then two.
     while owed > step_seconds / 2.0 {
-      @party.step()
+      step()
       owed -= step_seconds
     }
   }
+}
+
+fn step() {
+  @party.step()
+  if @phase == :inviting and demo.wants_splash(@party) { _ = @party.splash() }
+  ending = @party.ending else return
+  @encore_seconds += step_seconds
+  if @encore_seconds < encore(ending) { return }
+  if @phase == :inviting { open_room(demo.ball) } else { @phase = :morning }
+}
+
+table encore(ending: Ending) -> F64 {
+  :ring_closed           => 6.0
+  :potion_spent or :dawn => 2.5
 }

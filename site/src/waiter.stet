@@ -39,6 +39,9 @@ pub fn Rounds.new() -> Rounds { Rounds {} }
 
 pub fn Rounds.guest_at_tray(self) -> Int? { @offer?.guest }
 
+// Says how long the guest at the tray has been looking at the same thing.
+pub fn Rounds.seconds_staring(self) -> F64 { @offer?.rested else 0.0 }
+
 pub fn Rounds.leave(edit self, guest: Int) {
   @offer = none
   @hurry = hurry_seconds

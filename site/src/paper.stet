@@ -1,0 +1,79 @@
+// The morning paper, which is the screen that ends each ball.
+import browser
+import widgets/dialog
+import ./art/scene
+import ./column
+import ./game
+import ./gossip
+import ./portrait { Portrait }
+import ./words { capitalized }
+
+pub view Paper() {
+  // The focus starts on the headline, so that one press too many doesn't skip the paper.
+  <dialog.AlertDialog
+    class="paper light"
+    aria-label="The Morning Tattler"
+    on.close={game.show_invitation()}
+  >
+    <article>
+      <header>
+        <p class="masthead">"The Morning Tattler"</p>
+        <p class="dateline">
+          <span>"Society"</span><span>{game.party.ball.title}</span><span>"One penny"</span>
+        </p>
+        <h2 tabindex="-1" autofocus>{gossip.headline(game.party)}</h2>
+      </header>
+      <div class="lead">
+        <canvas
+          width="880"
+          height="620"
+          role="img"
+          aria-label="The ballroom as the night ended"
+          on.mount={
+            if element.get_context("2d") is some(pen) { scene.draw_scene(pen, game.party, true) }
+          }
+        ></canvas>
+        <p id="opening">{gossip.opening(game.party)}</p>
+      </div>
+      <Notices/>
+    </article>
+    <Choices/>
+  </dialog.AlertDialog>
+}
+
+view Notices() {
+  <ul class="notices">
+    for notice in column.notices(game.party) {
+      character = game.party.roster[notice.guest]
+      <li class.in-ring={notice.is_in_ring}>
+        <Portrait character={character}/>
+        <p><b>{capitalized(character.name)}</b> " {gossip.story(game.party, notice)}"</p>
+      </li>
+    }
+  </ul>
+}
+
+view Choices() {
+  live next = if game.party.rating() > 0 { game.party.ball.next() } else { none }
+  var copy_label = "Copy the column"
+
+  action copy_column() {
+    restart if running
+
+    was_copied = await Clipboard.write(gossip.clipping(game.party))
+    @copy_label = if was_copied { "Copied" } else { "Couldn't copy" }
+    await sleep(3s)
+    @copy_label = "Copy the column"
+  }
+
+  <footer>
+    <button on.click={game.show_invitation()}>"All balls"</button>
+    <button class="copy" aria-live="polite" on.click={copy_column()}>{@copy_label}</button>
+    <button class.onward={@next is none} on.click={game.start(game.party.ball)}>
+      "Play again"
+    </button>
+    if @next is some(ball) {
+      <button class="onward" on.click={game.start(ball)}>"On to {ball.title}"</button>
+    }
+  </footer>
+}
