@@ -22,7 +22,7 @@ body { margin: 0; background: var(--night) }
   grid-template:
     "header header" auto
     "stage side" minmax(0, 1fr)
-    "controls side" auto / minmax(0, 1fr) 16rem;
+    "controls side" auto / minmax(0, 1fr) 17.5rem;
   height: 100dvh;
   color: var(--cream);
   background: radial-gradient(ellipse at 42% 50%, #41193f, var(--night) 75%);

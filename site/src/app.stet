@@ -1,7 +1,7 @@
 import widgets/shortcuts
 import ./ballroom { Ballroom }
 import ./game
-import ./hud { Controls, DanceCard, Scores }
+import ./hud { Controls, DanceCard, Scores, Verdict }
 import ./invitation { Invitation }
 import ./paper { Paper }
 
@@ -33,7 +33,7 @@ view Page() {
         <h1>{game.party.ball.title}</h1>
         <Scores/>
       </header>
-      <Controls/>
+      if game.party.ending is some(ending) { <Verdict ending={ending}/> } else { <Controls/> }
       <DanceCard/>
     }
     if game.phase == :morning { <Paper/> }

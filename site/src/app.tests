@@ -72,6 +72,7 @@ test "nobody counts toward the ring until the last match closes it" {
 
   expect text_of(tab, "#ring") == "4 of 4" and tab.count(css(".in-ring")) == 4
   expect text_of(tab, "#chain") == "4"
+    and tab.is_visible("The ring is closed, and everybody dances!")
 }
 
 fn win(tab: BrowserTab) {
@@ -82,7 +83,7 @@ fn win(tab: BrowserTab) {
 
 fn spend_the_potion(tab: BrowserTab) {
   for _ in 0..10 { tab.press("space") }
-  expect text_of(tab, "#drops") == "0 drops"
+  expect text_of(tab, "#drops") == "0 drops" and tab.is_visible("That was the last drop.")
   wait(4s)
 }
 
@@ -118,7 +119,7 @@ test "when the potion runs out, more presses neither splash nor skip the paper" 
   tab.press("space")
   tab.press("enter")
   expect text_of(tab, "#opening").contains("ran dry, after 10 drops")
-  expect tab.texts(css(".paper footer button")) == ["All balls", "Copy the column", "Play again"]
+  expect tab.texts(css(".paper footer button")) == ["The season", "Copy the column", "Play again"]
   tab.click("Play again")
   expect text_of(tab, "#drops") == "10 drops" and text_of(tab, "#time") == "1:30"
 }

@@ -12,7 +12,8 @@ pub const step_seconds = 1.0 / 60.0
 const strolling_speed = 44.0
 const running_speed = 200.0
 const turning_speed = 7.0
-const following_gap = 46.0
+const following_gap = 52.0
+const personal_space = 10.0
 
 // Moves everyone by one step, except a guest who's busy with the waiter.
 pub fn move_guests(edit floor: Floor, hearts: Hearts, busy: Int?, edit rng: Rng, seconds: F64) {
@@ -63,7 +64,7 @@ fn mill(edit person: Person, edit rng: Rng) {
   person.patience -= step_seconds
   if person.patience <= 0.0 {
     angle = person.position.angle() - 0.5 - 0.8 * rng.float()
-    person.goal = Vector.polar(angle, 115.0 + 105.0 * rng.float())
+    person.goal = Vector.polar(angle, 145.0 + 110.0 * rng.float())
     person.patience = 2.5 + 2.0 * rng.float()
   }
 
@@ -79,7 +80,7 @@ fn follow(edit person: Person, beloved: Disc) {
   approach(edit person, beloved.center - ahead.with_length(following_gap))
 
   // Followers cut corners, so a long line would wind itself into a knot in the middle.
-  crowding = max(0.0, 150.0 - person.position.length())
+  crowding = max(0.0, 180.0 - person.position.length())
   walk(edit person, person.position.with_length(crowding * 0.4))
 }
 
@@ -112,10 +113,10 @@ fn place_in_dance(floor: Floor, circle: [Int]) -> Vector {
   }
 
   if circle.size == floor.guests.size {
-    return Vector.polar(bearing.angle() + 0.3, 64.0 + 9.0 * count)
+    return Vector.polar(bearing.angle() + 0.3, 60.0 + 9.5 * count)
   }
 
-  radius = 14.0 + 8.5 * count
+  radius = 14.0 + 9.5 * count
   center = middle.with_length(middle.length().clamp(90.0, max(90.0, 230.0 - radius)))
   center + Vector.polar(bearing.angle() + 0.35, radius)
 }
@@ -130,7 +131,7 @@ pub fn make_room(edit floor: Floor) {
     for thing in things {
       if thing == :guest(guest) { continue }
       disc = floor.disc_of(thing) else continue
-      position = nudged_out(position, disc.center, disc.radius + person_radius)
+      position = nudged_out(position, disc.center, disc.radius + person_radius + personal_space)
     }
 
     floor.guests[guest].position = position.limited_to(floor_radius - person_radius)

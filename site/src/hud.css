@@ -43,6 +43,18 @@ dt, small, h2 {
 #splash:active { scale: 0.95 }
 .good #splash { background: var(--gold); box-shadow: 0 0 1.5rem rgb(242 193 78 / 0.6) }
 
+.verdict {
+  grid-area: controls;
+  display: grid;
+  place-items: center;
+  height: 4.45rem;
+  margin: 0;
+  font-size: clamp(1.1rem, 3vw, 1.7rem);
+  font-style: italic;
+  font-weight: 700;
+  color: var(--gold);
+}
+
 .dance-card { grid-area: side; padding: 1rem 1.25rem 1rem 0.5rem; overflow-y: auto }
 .dance-card h2 { margin: 0 0 0.6rem }
 .dance-card ul { display: grid; gap: 0.4rem; margin: 0; padding: 0; list-style: none }

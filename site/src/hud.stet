@@ -1,6 +1,7 @@
 // What surrounds the ballroom during play: the scores, the button and the dance card.
 import ./game
 import ./matchmaking
+import ./party { Ending }
 import ./portrait { Portrait }
 import ./words { capitalized, minutes_and_seconds, name_of }
 
@@ -28,6 +29,16 @@ pub view Scores() {
       <dd id="time">{minutes_and_seconds(@seconds_left)}</dd>
     </div>
   </dl>
+}
+
+pub view Verdict(ending: Ending) {
+  <p class="verdict" role="status">
+    match ending {
+      :ring_closed => "The ring is closed, and everybody dances!"
+      :potion_spent => "That was the last drop."
+      :dawn => "Dawn! The carriages are at the door."
+    }
+  </p>
 }
 
 // The names on either side of the button say what pressing it would do.

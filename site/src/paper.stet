@@ -67,7 +67,7 @@ view Choices() {
   }
 
   <footer>
-    <button on.click={game.show_invitation()}>"All balls"</button>
+    <button on.click={game.show_invitation()}>"The season"</button>
     <button class="copy" aria-live="polite" on.click={copy_column()}>{@copy_label}</button>
     <button class.onward={@next is none} on.click={game.start(game.party.ball)}>
       "Play again"

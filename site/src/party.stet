@@ -52,7 +52,7 @@ pub fn Party.new(ball: Ball, seed: Int) -> Party {
 fn arrival(guest: Int, guest_count: Int) -> Person {
   angle = pi / 2.0 + tau * (F64(guest) + 1.0) / (F64(guest_count) + 1.0)
   Person {
-    position: Vector.polar(angle, if guest % 2 == 0 { 170.0 } else { 125.0 }),
+    position: Vector.polar(angle, if guest % 2 == 0 { 215.0 } else { 150.0 }),
     facing: angle + 2.0,
   }
 }
@@ -65,9 +65,11 @@ pub fn Party.seconds_left(self) -> F64 {
   @ball.seconds - (@splashes.last()?.seconds else 0.0)
 }
 
-// Says whether a splash at this moment would bring the ring closer.
+// Says whether the guest at the tray is looking at a good match. A splash in passing may do as
+// well, but the chance is gone too soon to be worth pointing out.
 pub fn Party.is_good_moment(self) -> Bool {
   guest = @floor.nearest_guest()
+  if @rounds.guest_at_tray() != guest { return false }
   @floor.first_in_sight(guest) is :guest(other) and @good_matches[guest].has(other)
 }
 

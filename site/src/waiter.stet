@@ -14,7 +14,7 @@ const narrowest_lap = 110.0
 // A guest smells the potion from the first distance, and comes as close as the second.
 const scent_distance = 92.0
 const sniffing_distance = 60.0
-const elbow_room = 76.0
+const elbow_room = 88.0
 
 // This is in radians a second, and is slow enough that no step skips a guest across the room.
 const gaze_speed = 3.6

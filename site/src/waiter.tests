@@ -1,4 +1,5 @@
 import random
+import ./matchmaking { splashes_needed }
 import ./party { Ending, Party, arrange, let_pass }
 import ./season { Ball }
 
@@ -8,7 +9,7 @@ fn play(edit party: Party, reaction: F64, seed: Int) {
   var rng = random.new(seed)
   while party.ending is none {
     party.step()
-    if not party.is_good_moment() or party.rounds.guest_at_tray() is none { continue }
+    if not party.is_good_moment() { continue }
     var delay = reaction * (0.7 + 0.6 * rng.float())
     while delay > 0.0 and (party.is_good_moment() or delay < reaction * 0.6) {
       party.step()
@@ -66,4 +67,19 @@ test "he comes back for a guest who's been left courting something" {
   let_pass(edit party, 5)
   play(edit party, 0.1, 0)
   expect party.ending == Ending.ring_closed and party.seconds < 90.0
+}
+
+test "a splash at a good moment always brings the ring one splash closer" {
+  var party = Party(:regimental, each(0..4))
+  while party.ending is none {
+    party.step()
+
+    // Some wild splashes make rivals and small loops to untangle.
+    is_good = party.is_good_moment()
+    is_wild = party.splashes.size < 4 and party.seconds > F64(party.splashes.size)
+    if not is_good and not is_wild { continue }
+    needed = splashes_needed(party.hearts)
+    _ = party.splash()
+    if is_good { expect splashes_needed(party.hearts) == needed - 1 }
+  }
 }

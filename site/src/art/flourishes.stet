@@ -11,7 +11,7 @@ import ./ribbons { curve_point }
 
 const spray_seconds = 0.35
 const burst_seconds = 0.9
-const sigh_seconds = 2.0
+const sigh_seconds = 1.6
 
 // With `is_still`, nothing flies about, for those who have asked for less motion.
 pub fn draw_flourishes(pen: Pen, camera: Camera, party: Party, is_still: Bool) {

@@ -10,8 +10,9 @@ import ./pen { Pen, at, cream, gold, heart_outline, ink, line, rose, shape }
 const good_tint = "255 214 64"
 const other_tint = "200 220 255"
 
-// The beam lies on the floor, so it's drawn before anything that stands there.
-pub fn draw_beam(pen: Pen, camera: Camera, party: Party) {
+// The beam lies on the floor, so it's drawn before anything that stands there. Its arrow is drawn
+// again afterward with `is_overlay`, faintly, so that a crowd can't hide it.
+pub fn draw_beam(pen: Pen, camera: Camera, party: Party, is_overlay: Bool = false) {
   guest = party.floor.nearest_guest()
   viewer = party.floor.guests[guest]
   seen = party.floor.first_in_sight(guest)
@@ -23,12 +24,19 @@ pub fn draw_beam(pen: Pen, camera: Camera, party: Party) {
   pen.save()
   pen.scale(1.0, camera.tilt)
   if party.rounds.guest_at_tray() != guest { pen.global_alpha = 0.45 }
-  if party.floor.disc_of(seen) is some(disc) {
-    spotlight(pen, tint, disc.center, disc.radius + 12.0)
+  if is_overlay {
+    pen.global_alpha = pen.global_alpha * 0.6
+  } else {
+    if party.floor.disc_of(seen) is some(disc) {
+      spotlight(pen, tint, disc.center, disc.radius + 12.0)
+    }
+
+    spotlight(pen, "255 93 158", viewer.position, 29.0)
+    cone = "M26-5L{max(length, 50.0)}-20V20L26 5Z"
+    at(pen, viewer.position, () => shape(pen, "rgb({tint} / 0.28)", cone), lean: viewer.facing)
   }
 
-  at(pen, viewer.position, () => draw_ray(pen, tint, length, is_good), lean: viewer.facing)
-  spotlight(pen, "255 93 158", viewer.position, 29.0)
+  at(pen, viewer.position, () => draw_arrow(pen, tint, length, is_good), lean: viewer.facing)
   pen.restore()
 }
 
@@ -39,9 +47,8 @@ fn distance_to_wall(eye: Vector, facing: F64) -> F64 {
 }
 
 // A good match makes the line solid as well as gold, for those who can't tell the colors apart.
-fn draw_ray(pen: Pen, tint: Str, length: F64, is_good: Bool) {
+fn draw_arrow(pen: Pen, tint: Str, length: F64, is_good: Bool) {
   tip = max(length - 10.0, 44.0)
-  shape(pen, "rgb({tint} / {if is_good { 0.4 } else { 0.18 }})", "M26-5L{tip + 6.0}-20V20L26 5Z")
   shape(pen, "rgb({tint})", "M{tip} 0l-16-11v22Z")
   if not is_good { pen.set_line_dash([2.0, 11.0]) }
   line(pen, "rgb({tint})", if is_good { 6.0 } else { 4.0 }, "M30 0H{tip - 14.0}")

@@ -25,7 +25,11 @@ pub fn draw_scene(pen: Pen, party: Party, is_still: Bool) {
   if party.ending is none { gaze.draw_beam(pen, camera, party) }
   ribbons.draw_ribbons(pen, camera, party)
   draw_company(pen, camera, party)
-  if party.ending is none { gaze.draw_hopefuls(pen, camera, party) }
+  if party.ending is none {
+    gaze.draw_beam(pen, camera, party, is_overlay: true)
+    gaze.draw_hopefuls(pen, camera, party)
+  }
+
   flourishes.draw_flourishes(pen, camera, party, is_still)
 }
 
