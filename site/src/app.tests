@@ -89,7 +89,7 @@ fn spend_the_potion(tab: BrowserTab) {
 
 test "a double click on Play doesn't spill a drop" {
   tab = open_tab("/")
-  tab.click("The Royal Ball")
+  tab.click(css(".ball", showing: "The Royal Ball"))
   tab.click(css("#ballroom"))
   expect text_of(tab, "h1") == "The Royal Ball" and text_of(tab, "#drops") == "18 drops"
   expect tab.count(css(".dance-card li", showing: "is unattached")) == 12
@@ -143,4 +143,46 @@ test "the column can be copied" {
   expect becomes_true(1s, () => tab.is_visible("Copied"))
   lines = (tab.copied() else "").lines().map(line => Text(line))
   expect lines[5..] == tab.texts(css(".notices li"))
+}
+
+fn ratings(tab: BrowserTab) -> List<Text> {
+  List.filled_by(
+    5,
+    i => tab.attribute(css(".ball:nth-of-type({i + 1}) .rating"), "aria-label") else "none",
+  )
+}
+
+test "a win is remembered, even by someone who leaves before the paper comes" {
+  tab = start_ball()
+  for _ in 0..4 { make_a_match(tab) }
+  tab.reload()
+  expect ratings(tab) == ["3 of 3 hearts"] + List.filled(4, Text("0 of 3 hearts"))
+  expect tab.count(css(".ball .earned")) == 3 and tab.is_visible("Play The Rose Soirée")
+}
+
+test "a wasted drop costs a heart, but a better night isn't forgotten" {
+  tab = start_ball()
+  tab.store(:local, "diary", `{"ratings":{"vicarage":3}}`)
+  expect becomes_true(30s, () => text_of(tab, "#seen") == "The coat rack")
+  tab.press("space")
+  win(tab)
+  expect tab.attribute(css(".paper .rating"), "aria-label") == "2 of 3 hearts"
+  expect text_of(tab, ".notices li").contains("Earlier in the evening it had been the coat rack.")
+  tab.click("The season")
+  expect ratings(tab)[0] == "3 of 3 hearts"
+}
+
+test "the party behind the invitation earns no hearts" {
+  set_time_limit(2m)
+  tab = open_tab("/")
+  tab.set_frame_rate(10)
+  wait(70s)
+  expect tab.is_visible("Play The Vicarage Hop") and tab.stored(:local, "diary") is none
+}
+
+test "a diary that can't be read is treated as empty" {
+  tab = open_tab("/")
+  tab.store(:local, "diary", `{"ratings":{"vicarage":99}}`)
+  tab.reload()
+  expect tab.count(css(".earned")) == 0 and tab.is_visible("Play The Vicarage Hop")
 }

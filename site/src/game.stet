@@ -1,5 +1,7 @@
 // The state of the page, and all that can change it.
+import storage
 import ./demo
+import ./diary { Diary }
 import ./footwork { step_seconds }
 import ./party { Ending, Party }
 import ./season { Ball }
@@ -9,6 +11,9 @@ pub type Phase = inviting | playing | morning
 
 pub var phase = Phase.inviting
 pub var party = new_party(demo.ball)
+
+live saved_diary = storage.slot("diary", Diary {})
+pub live progress = @saved_diary.value
 
 // This is how long the room has been on show since the night was decided.
 var encore_seconds = 0.0
@@ -40,7 +45,11 @@ action settle() {
 
 pub fn splash() {
   if @phase != :playing or settle.running { return }
-  _ = @party.splash()
+  if @party.splash() is none { return }
+
+  // A win is saved at once, in case the player doesn't stay for the paper.
+  (ball, rating) = (@party.ball, @party.rating())
+  if rating > 0 { @saved_diary.change(it => it.record(ball, rating)) }
 }
 
 task keep_time {

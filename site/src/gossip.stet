@@ -1,6 +1,7 @@
 // The society column, in the words of the Morning Tattler's correspondent.
 import ./cast { Character }
 import ./column { Notice }
+import ./diary { Rating }
 import ./party { Ending, Party }
 import ./season { Ball }
 import ./things { Thing }
@@ -51,6 +52,14 @@ fn turnout(party: Party) -> Text {
   ring_size = party.hearts.ring().size
   if ring_size == 0 { return "No ring was formed." }
   "Only {spelled(ring_size)} of the {spelled(party.roster.size)} guests were in the ring."
+}
+
+// Each review also says how to earn the next heart.
+pub table review(rating: Rating) -> Str {
+  0 => "One great ring would have saved the evening."
+  1 => "A damp success. The best waiters waste two drops at most."
+  2 => "Very nearly perfect, but for a little spillage."
+  3 => "Not a drop wasted. The waiter is a genius."
 }
 
 // Tells what became of a guest, in words that follow on from their name.

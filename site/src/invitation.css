@@ -32,5 +32,5 @@ h2 { margin: 0.3rem 0; font-size: 0.7rem; letter-spacing: 0.12em; text-transform
 }
 
 .ball:hover { background: rgb(255 255 255 / 0.08) }
-.ball span { flex: 1; text-align: left }
+.ball > span:first-child { flex: 1; text-align: left }
 .ball small { color: var(--faded) }

@@ -1,10 +1,11 @@
 // The first screen: what the game is, and a choice of balls.
 import widgets/shortcuts { KeyCaps }
 import ./game
+import ./rating { RatingHearts }
 import ./season { Ball }
 
 pub view Invitation() {
-  live suggested = Ball.vicarage
+  live suggested = game.progress.suggestion()
 
   <section class="invitation">
     <h1><small>"Smitten with the "</small>"Coat Rack"</h1>
@@ -33,9 +34,10 @@ pub view Invitation() {
     <nav aria-label="The season">
       <h2>"The season"</h2>
       for ball in Ball.all {
-        <button class="plain ball" aria-label={ball.title} on.click={game.start(ball)}>
+        <button class="plain ball" on.click={game.start(ball)}>
           <span>{ball.title}</span>
           <small>"{ball.guest_count} guests"</small>
+          <RatingHearts rating={game.progress.best(ball)}/>
         </button>
       }
     </nav>

@@ -57,6 +57,9 @@ h2 {
 .lead canvas { width: 100%; background: #3a3028; filter: sepia(0.8) contrast(1.1) brightness(1.15) }
 #opening::first-letter { float: left; padding-right: 0.25rem; font-size: 2.9rem; font-weight: 700; line-height: 0.9 }
 
+.review { display: flex; align-items: center; gap: 0.7rem; padding-top: 0.5rem; border-top: 1px solid; font-size: 1.4rem }
+#review { font-size: 0.9rem; font-style: italic }
+
 .notices { margin: 0; padding: 0 0 0 1.5rem; border-left: 1px solid; list-style: none }
 .notices:has(li:nth-child(8)) { columns: 2; column-gap: 1.25rem; font-size: 0.86rem }
 .notices li { display: flex; align-items: start; gap: 0.6rem; margin: 0 0 0.7rem; line-height: 1.25; break-inside: avoid }

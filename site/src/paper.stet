@@ -6,6 +6,7 @@ import ./column
 import ./game
 import ./gossip
 import ./portrait { Portrait }
+import ./rating { RatingHearts }
 import ./words { capitalized }
 
 pub view Paper() {
@@ -34,6 +35,10 @@ pub view Paper() {
           }
         ></canvas>
         <p id="opening">{gossip.opening(game.party)}</p>
+        <p class="review">
+          <RatingHearts rating={game.party.rating()}/>
+          <span id="review">{gossip.review(game.party.rating())}</span>
+        </p>
       </div>
       <Notices/>
     </article>

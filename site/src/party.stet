@@ -2,6 +2,7 @@
 import math { pi, tau }
 import random { Rng }
 import ./cast { Character }
+import ./diary { Rating }
 import ./floor { Floor, Person }
 import ./footwork { step_seconds }
 import ./hearts { Hearts }
@@ -124,8 +125,8 @@ pub fn Party.step(edit self) {
 }
 
 // A closed ring earns one heart, or two with no more than two drops wasted, or three with none.
-pub fn Party.rating(self) -> Int {
-  claim 0 <= result <= 3 and (result > 0) == @hearts.is_one_ring()
+pub fn Party.rating(self) -> Rating {
+  claim (result > 0) == @hearts.is_one_ring()
 
   if @ending != Ending.ring_closed { return 0 }
   match @splashes.size - @ball.guest_count {
