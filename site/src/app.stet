@@ -1,13 +1,20 @@
+import icons { Icon }
 import widgets/shortcuts
 import ./ballroom { Ballroom }
 import ./game
 import ./hud { Controls, DanceCard, Scores, Verdict }
+import ./interval { Interval }
 import ./invitation { Invitation }
 import ./paper { Paper }
 
-type Shortcut = splash
+type Shortcut = splash | pause
 
-live commands = [shortcuts.Command { id: Shortcut.splash, label: "Splash", keys: "space" }]
+live commands = [
+  shortcuts.Command { id: Shortcut.splash, label: "Splash", keys: "space" },
+  shortcuts.Command { id: Shortcut.pause, label: "Pause", keys: "p" },
+  shortcuts.Command { id: Shortcut.pause, label: "Pause", keys: "escape" },
+]
+
 var listener = shortcuts.Listener()
 
 fn press_key(event: KeyEvent) {
@@ -18,6 +25,7 @@ fn press_key(event: KeyEvent) {
   if event.repeat { return }
   match shortcut {
     :splash => game.splash()
+    :pause => game.pause()
   }
 }
 
@@ -32,10 +40,21 @@ view Page() {
       <header>
         <h1>{game.party.ball.title}</h1>
         <Scores/>
+        <div class="tools">
+          <button
+            class="icon ghost"
+            aria-label="Pause"
+            disabled={game.party.ending is not none}
+            on.click={game.pause()}
+          >
+            <Icon name={icons.pause}/>
+          </button>
+        </div>
       </header>
       if game.party.ending is some(ending) { <Verdict ending={ending}/> } else { <Controls/> }
       <DanceCard/>
     }
+    if game.phase == :paused { <Interval/> }
     if game.phase == :morning { <Paper/> }
   </main>
 }

@@ -186,3 +186,37 @@ test "a diary that can't be read is treated as empty" {
   tab.reload()
   expect tab.count(css(".earned")) == 0 and tab.is_visible("Play The Vicarage Hop")
 }
+
+test "a pause stops the clock, and the key that ends it spills nothing" {
+  tab = start_ball()
+  tab.press(each("p", "escape"))
+  wait(5s)
+  expect tab.is_visible("Carry on") and text_of(tab, "#time") == "1:30"
+  tab.press(each("space", "p", "escape"))
+  wait(2s)
+  expect not tab.is_visible("Carry on")
+  expect text_of(tab, "#time") == "1:28" and text_of(tab, "#drops") == "10 drops"
+}
+
+test "after the Pause button has been used, Space still splashes" {
+  tab = start_ball()
+  tab.click("Pause")
+  tab.click("Carry on")
+  wait(500ms)
+  tab.press("space")
+  expect text_of(tab, "#drops") == "9 drops" and not tab.is_visible("Carry on")
+}
+
+test "going to another tab pauses the game, and it can be started again or left" {
+  tab = start_ball()
+  tab.press("space")
+  tab.hide()
+  wait(1m)
+  tab.show()
+  expect text_of(tab, "#time") == "1:30"
+  tab.click("Start this ball again")
+  expect text_of(tab, "#drops") == "10 drops" and tab.count(css(".smitten, .lovelorn")) == 0
+  tab.click("Pause")
+  tab.click("Leave the ball")
+  expect tab.is_visible("Play The Vicarage Hop")
+}

@@ -7,7 +7,7 @@ import ./party { Ending, Party }
 import ./season { Ball }
 
 // While the invitation is showing, the party behind it plays itself.
-pub type Phase = inviting | playing | morning
+pub type Phase = inviting | playing | paused | morning
 
 pub var phase = Phase.inviting
 pub var party = new_party(demo.ball)
@@ -29,6 +29,24 @@ pub fn start(ball: Ball) {
 pub fn show_invitation() {
   open_room(demo.ball)
   @phase = :inviting
+}
+
+pub fn pause() {
+  if @phase == :playing and @party.ending is none { @phase = :paused }
+}
+
+pub fn resume() {
+  if @phase != :paused { return }
+  @phase = :playing
+  settle()
+}
+
+// The night shouldn't slip away while the player is in another window.
+task pause_when_away {
+  loop {
+    await Window.wait_for(["blur", "visibilitychange"])
+    pause()
+  }
 }
 
 fn open_room(ball: Ball) {

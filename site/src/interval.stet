@@ -1,0 +1,18 @@
+import widgets/dialog
+import ./game
+
+// This is shown while the game is paused.
+pub view Interval() {
+  <dialog.Dialog
+    class="interval dark"
+    aria-label="Paused"
+    on.close={game.resume()}
+    on.keydown={if event.key == "p" and not event.repeat { game.resume() }}
+  >
+    <h2>"The band takes a breather"</h2>
+    <p>"Splash when the gaze turns gold. Only a closed loop counts toward the ring."</p>
+    <button class="primary" autofocus on.click={game.resume()}>"Carry on"</button>
+    <button on.click={game.start(game.party.ball)}>"Start this ball again"</button>
+    <button on.click={game.show_invitation()}>"Leave the ball"</button>
+  </dialog.Dialog>
+}
