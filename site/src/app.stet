@@ -1,18 +1,21 @@
 import icons { Icon }
 import widgets/shortcuts
 import ./ballroom { Ballroom }
+import ./band { SoundButton }
 import ./game
 import ./hud { Controls, DanceCard, Scores, Verdict }
 import ./interval { Interval }
 import ./invitation { Invitation }
 import ./paper { Paper }
+import ./sound
 
-type Shortcut = splash | pause
+type Shortcut = splash | pause | mute
 
 live commands = [
   shortcuts.Command { id: Shortcut.splash, label: "Splash", keys: "space" },
   shortcuts.Command { id: Shortcut.pause, label: "Pause", keys: "p" },
   shortcuts.Command { id: Shortcut.pause, label: "Pause", keys: "escape" },
+  shortcuts.Command { id: Shortcut.mute, label: "Turn sound on or off", keys: "m" },
 ]
 
 var listener = shortcuts.Listener()
@@ -26,6 +29,7 @@ fn press_key(event: KeyEvent) {
   match shortcut {
     :splash => game.splash()
     :pause => game.pause()
+    :mute => sound.toggle()
   }
 }
 
@@ -41,6 +45,7 @@ view Page() {
         <h1>{game.party.ball.title}</h1>
         <Scores/>
         <div class="tools">
+          <SoundButton/>
           <button
             class="icon ghost"
             aria-label="Pause"

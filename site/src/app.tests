@@ -220,3 +220,15 @@ test "going to another tab pauses the game, and it can be started again or left"
   tab.click("Leave the ball")
   expect tab.is_visible("Play The Vicarage Hop")
 }
+
+test "the sound can be turned off, and stays off" {
+  tab = start_ball()
+  tab.click("Turn sound off")
+  tab.press("space")
+  expect text_of(tab, "#drops") == "9 drops"
+  tab.reload()
+  tab.click("Play The Vicarage Hop")
+  expect tab.is_visible("Turn sound on")
+  tab.press("m")
+  expect tab.is_visible("Turn sound off")
+}

@@ -3,8 +3,10 @@ import storage
 import ./demo
 import ./diary { Diary }
 import ./footwork { step_seconds }
+import ./matchmaking { splashes_needed }
 import ./party { Ending, Party }
 import ./season { Ball }
+import ./sound
 
 // While the invitation is showing, the party behind it plays itself.
 pub type Phase = inviting | playing | paused | morning
@@ -21,6 +23,7 @@ var encore_seconds = 0.0
 fn new_party(ball: Ball) -> Party { Party(ball, Random.below(1_000_000)) }
 
 pub fn start(ball: Ball) {
+  sound.wake()
   open_room(ball)
   @phase = :playing
   settle()
@@ -63,7 +66,9 @@ action settle() {
 
 pub fn splash() {
   if @phase != :playing or settle.running { return }
+  needed = splashes_needed(@party.hearts)
   if @party.splash() is none { return }
+  sound.splash(splashes_needed(@party.hearts) < needed)
 
   // A win is saved at once, in case the player doesn't stay for the paper.
   (ball, rating) = (@party.ball, @party.rating())

@@ -1,4 +1,5 @@
 import widgets/dialog
+import widgets/shortcuts { KeyCaps }
 import ./game
 
 // This is shown while the game is paused.
@@ -14,5 +15,8 @@ pub view Interval() {
     <button class="primary" autofocus on.click={game.resume()}>"Carry on"</button>
     <button on.click={game.start(game.party.ball)}>"Start this ball again"</button>
     <button on.click={game.show_invitation()}>"Leave the ball"</button>
+    <p class="keys">
+      <KeyCaps keys="space"/> " splash " <KeyCaps keys="p"/> " pause " <KeyCaps keys="m"/> " mute"
+    </p>
   </dialog.Dialog>
 }
