@@ -43,3 +43,27 @@ body { margin: 0; background: var(--night) }
 
 .stage { grid-area: stage; position: relative; touch-action: manipulation; user-select: none }
 #ballroom { position: absolute; width: 100%; height: 100% }
+
+.tools { display: flex }
+kbd { color: var(--cream); border-color: var(--faded) }
+
+/* A window that's taller than it's wide has the side panel underneath. */
+@media (max-aspect-ratio: 1 / 1) {
+  .game {
+    grid-template: "header" auto "stage" min(118vw, 100dvh - 13rem) "controls" auto "side" 1fr / minmax(0, 1fr);
+    height: auto;
+    min-height: 100dvh;
+  }
+
+  .game.inviting { grid-template: "stage" min(78vw, 50dvh) "side" 1fr / minmax(0, 1fr) }
+  .game > header { flex-wrap: wrap; gap: 0 0.5rem; padding: 0.3rem 0.75rem }
+  .game > header h1 { font-size: 1.25rem }
+}
+
+/* A phone on its side has no room for the dance card. */
+@media (max-height: 30rem) and (min-aspect-ratio: 1001 / 1000) {
+  .game { grid-template: "header header" auto "stage controls" minmax(0, 1fr) / minmax(0, 1fr) 13rem }
+  .game.inviting { grid-template-columns: minmax(0, 1fr) 22rem }
+  .game > header { gap: 0.75rem; padding-block: 0.1rem }
+  .game > header h1 { font-size: 1.1rem }
+}

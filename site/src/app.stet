@@ -33,6 +33,14 @@ fn press_key(event: KeyEvent) {
   }
 }
 
+// On a phone, the list of balls and the dance card can leave the page scrolled down.
+task show_the_room {
+  run while game.phase == :playing
+
+  await next_draw()
+  Window.scroll_into_view("top")
+}
+
 view Page() {
   <main class="game dark" class.inviting={game.phase == :inviting} on.keydown={press_key(event)}>
     <div class="stage" on.pointerdown={if event.button == 0 { game.splash() }}>
@@ -41,7 +49,7 @@ view Page() {
     if game.phase == :inviting {
       <Invitation/>
     } else {
-      <header>
+      <header id="top">
         <h1>{game.party.ball.title}</h1>
         <Scores/>
         <div class="tools">

@@ -1,4 +1,4 @@
-import test_tabs { BrowserTab, becomes_true, css, open_tab, wait }
+import test_tabs { BrowserTab, becomes_true, css, open_blank_tab, open_tab, wait }
 
 with test_tabs
 
@@ -231,4 +231,22 @@ test "the sound can be turned off, and stays off" {
   expect tab.is_visible("Turn sound on")
   tab.press("m")
   expect tab.is_visible("Turn sound off")
+}
+
+test "on a phone, the scores and the button are both in view, and a tap pours one drop" {
+  (width, height) = each((360, 640), (800, 380))
+  tab = open_blank_tab()
+  tab.add_touch_screen()
+  tab.resize(width, height)
+  tab.set_frame_rate(10)
+  tab.visit("/")
+  expect not tab.overflows_horizontally(css("html"))
+  tab.tap(css(".ball", showing: "The Royal Ball"))
+  wait(500ms)
+  button = tab.bounding_box("Splash")
+  expect tab.bounding_box(css("h1")).y >= 0.0 and button.y + button.height <= F64(height)
+  expect not tab.overflows_horizontally(css("html"))
+  tab.tap("Splash")
+  tab.tap(css("#ballroom"))
+  expect text_of(tab, "#drops") == "16 drops"
 }

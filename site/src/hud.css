@@ -76,3 +76,29 @@ dt, small, h2 {
 .dance-card .lovelorn { color: var(--blue) }
 .dance-card .in-ring { background: rgb(242 193 78 / 0.18) }
 .dance-card .in-ring span { color: var(--gold) }
+
+@media (max-aspect-ratio: 1 / 1) {
+  .scores { order: 1; justify-content: space-between; gap: 0; width: 100% }
+  .scores div { min-width: 0 }
+  .scores dd { font-size: 1.15rem }
+  dt { font-size: 0.62rem; letter-spacing: 0.06em }
+
+  .controls { grid-template-columns: repeat(2, minmax(0, 1fr)); gap: 0.6rem 1rem }
+  .controls p { font-size: clamp(0.85rem, 4vw, 1.2rem) }
+  #splash { grid-area: 2 / 1 / 3 / 3; height: 3.8rem }
+  .verdict { height: 7.8rem }
+
+  .dance-card { padding: 0.25rem 0.75rem 1rem }
+  .dance-card ul { grid-template-columns: repeat(auto-fill, minmax(10rem, 1fr)) }
+  .dance-card li { --portrait-size: 2rem; font-size: 0.75rem; align-content: center }
+}
+
+@media (max-height: 30rem) and (min-aspect-ratio: 1001 / 1000) {
+  .scores { gap: 0.75rem }
+  .scores div { min-width: 4rem }
+  .scores dd { font-size: 1rem }
+  .controls { grid-template-columns: minmax(0, 1fr); align-content: center; padding: 0 0.75rem 0 0 }
+  .controls p, .controls p:first-child { font-size: 1.05rem; text-align: center }
+  .verdict { height: auto; text-align: center }
+  .dance-card { display: none }
+}

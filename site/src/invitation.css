@@ -17,7 +17,7 @@ li { margin: 0 }
 .blue { color: var(--blue) }
 .gold { color: var(--gold) }
 
-.begin { height: 3rem; border-radius: 2rem; font-size: 1.2rem; font-style: italic; font-weight: 700 }
+.begin { height: 3rem; margin: 0.3rem 0; border-radius: 2rem; font-size: 1.2rem; font-style: italic; font-weight: 700 }
 
 nav { display: grid }
 h2 { margin: 0.3rem 0; font-size: 0.7rem; letter-spacing: 0.12em; text-transform: uppercase; color: var(--faded) }
@@ -34,3 +34,10 @@ h2 { margin: 0.3rem 0; font-size: 0.7rem; letter-spacing: 0.12em; text-transform
 .ball:hover { background: rgb(255 255 255 / 0.08) }
 .ball > span:first-child { flex: 1; text-align: left }
 .ball small { color: var(--faded) }
+
+@media (max-aspect-ratio: 1 / 1), (max-height: 30rem) {
+  .invitation { align-content: start; justify-self: center; gap: 0.7rem; max-width: 32rem; padding: 0.5rem 1.25rem 1.5rem }
+  h1 { font-size: 2.7rem }
+  h1 small { font-size: 1.4rem }
+  .pitch, ol { font-size: 0.95rem }
+}

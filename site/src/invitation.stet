@@ -9,7 +9,7 @@ pub view Invitation() {
 
   <section class="invitation">
     <h1><small>"Smitten with the "</small>"Coat Rack"</h1>
-    <p class="pitch">"You are the waiter, and that is a love potion. Do be careful."</p>
+    <p class="pitch">"You are the waiter, and that is a love potion." <br/> "Do be careful."</p>
     <ol>
       <li>
         "Press "

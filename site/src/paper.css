@@ -82,3 +82,13 @@ footer button:hover { background: rgb(0 0 0 / 0.08) }
 footer .copy { min-width: 9rem; margin-right: auto }
 footer .onward { color: var(--newsprint); background: var(--ink) }
 footer .onward:hover { background: #8c1f45 }
+
+@media (max-width: 44rem) {
+  article { grid-template-columns: minmax(0, 1fr); padding: 0.75rem 1rem }
+  .notices { margin-top: 0.6rem; padding: 0.8rem 0 0; border-top: 1px solid; border-left: 0 }
+  .notices:has(li:nth-child(8)) { columns: 1; font-size: inherit }
+  footer { display: grid; grid-template-columns: 1fr 1fr; padding: 0.6rem 1rem }
+  footer button { padding-inline: 0.4rem; font-size: 0.85rem; white-space: normal; line-height: 1.1 }
+  footer .copy { min-width: 0; margin: 0 }
+  footer button:last-child:nth-child(odd) { grid-column: span 2 }
+}
