@@ -82,7 +82,7 @@ pub fn Floor.sight_distance(self, guest: Int, thing: Thing) -> F64? {
 
 fn Disc.distance_along(self, eye: Vector, direction: Vector) -> F64? {
   offset = @center - eye
-  ahead = offset.x * direction.x + offset.y * direction.y
+  ahead = offset.dot(direction)
   aside = offset.x * direction.y - offset.y * direction.x
   if ahead <= 0.0 or aside.abs() > @radius { return none }
   ahead - (@radius * @radius - aside * aside).sqrt()

@@ -6,10 +6,10 @@ import ./vector { Vector }
 // how many seconds a guest's eye rests on each thing, which is the player's window to press.
 pub table Ball | title: Str            | guest_count: Size | drops: Size | seconds: F64 | glance: F64 {
   vicarage     | "The Vicarage Hop"    | 4                 | 10          | 90.0         | 0.8
-  soiree       | "The Rose Soirée"     | 6                 | 12          | 120.0        | 0.62
-  regimental   | "The Regimental Ball" | 8                 | 14          | 150.0        | 0.52
-  winter       | "The Winter Gala"     | 10                | 16          | 210.0        | 0.45
-  royal        | "The Royal Ball"      | 12                | 18          | 240.0        | 0.38
+  soiree       | "The Rose Soirée"     | 6                 | 12          | 100.0        | 0.62
+  regimental   | "The Regimental Ball" | 8                 | 14          | 120.0        | 0.52
+  winter       | "The Winter Gala"     | 10                | 16          | 135.0        | 0.45
+  royal        | "The Royal Ball"      | 12                | 18          | 150.0        | 0.38
 }
 
 pub fn Ball.next(self) -> Ball? { Ball.all.get(Int(self) + 1) }
@@ -23,6 +23,7 @@ table first_ball(prop: Prop) -> Ball {
   :cat                => :royal
 }
 
+// The furniture keeps to the wall. In the middle it would hide a long line's tail from its head.
 table place(prop: Prop) -> Vector {
   :coat_rack => by_the_wall(-62.0)
   :fern      => by_the_wall(165.0)
@@ -30,7 +31,7 @@ table place(prop: Prop) -> Vector {
   :cake      => by_the_wall(20.0)
   :armor     => by_the_wall(-155.0)
   :harp      => by_the_wall(-20.0)
-  :swan      => Vector {}
+  :swan      => by_the_wall(72.0)
   :cat       => Vector { x: 80.0 }
 }
 

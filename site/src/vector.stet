@@ -9,6 +9,7 @@ pub fn Vector.polar(angle: F64, length: F64 = 1.0) -> Vector {
 }
 
 pub fn Vector.length(self) -> F64 { (@x * @x + @y * @y).sqrt() }
+pub fn Vector.dot(self, other: Vector) -> F64 { @x * other.x + @y * other.y }
 pub fn Vector.angle(self) -> F64 { @y.atan2(@x) }
 pub fn Vector.distance_to(self, other: Vector) -> F64 { (other - self).length() }
 

@@ -7,14 +7,16 @@ import ./things { Thing }
 import ./vector { Vector, turn_toward }
 
 const brisk_speed = 165.0
-const dawdling_speed = 7.0
+const dawdling_speed = 14.0
 const widest_lap = 236.0
 const narrowest_lap = 110.0
 
-// A guest smells the potion from the first distance, and comes as close as the second.
-const scent_distance = 92.0
+// A guest smells the potion from the first distance, and comes as close as the second. The scent
+// has to carry to an admirer who is running along behind him.
+const scent_distance = 110.0
 const sniffing_distance = 60.0
 const elbow_room = 88.0
+const aisle_width = 40.0
 
 // This is in radians a second, and is slow enough that no step skips a guest across the room.
 const gaze_speed = 3.6
@@ -61,7 +63,11 @@ pub fn Rounds.step(edit self, edit floor: Floor, matches: [List<Int>], glance: F
   if edit @offer is some(offer) {
     guest = offer.guest
     clear_space(edit floor, guest)
-    for hopeful in matches[guest] { step_into_view(edit floor, hopeful, guest) }
+    if matches[guest].first() is some(hopeful) {
+      part_the_crowd(edit floor, guest, hopeful)
+      peer_round(edit floor, guest, hopeful)
+    }
+
     if floor.nearest_guest() == guest { offer.look_round(edit floor, glance) }
     offer.seconds += step_seconds
     has_seen_all = offer.turned > tau * 1.3 or offer.seconds > longest_offer
@@ -125,16 +131,31 @@ fn clear_space(edit floor: Floor, chosen: Int) {
   }
 }
 
-// A guest who hopes to be noticed sidles out from behind whatever hides them. Otherwise the head of
-// a straight line could never see its tail.
-fn step_into_view(edit floor: Floor, hopeful: Int, viewer: Int) {
-  bearing = (floor.guests[hopeful].position - floor.guests[viewer].position).angle()
-  facing = replace(edit floor.guests[viewer].facing, bearing)
-  is_hidden = floor.first_in_sight(viewer) != :guest(hopeful)
-  floor.guests[viewer].facing = facing
-  if is_hidden {
-    walk(edit floor.guests[hopeful], Vector.polar(bearing + pi / 2.0, 110.0))
+// The crowd parts between a guest and someone who'd suit them. Otherwise the head of a line could
+// seldom see its tail.
+fn part_the_crowd(edit floor: Floor, viewer: Int, hopeful: Int) {
+  eye = floor.guests[viewer].position
+  aisle = floor.guests[hopeful].position - eye
+  for guest, edit person in floor.guests {
+    if guest == viewer or guest == hopeful { continue }
+    along = (person.position - eye).dot(aisle.with_length(1.0))
+    if 0.0 < along < aisle.length() {
+      person.position = nudged_out(person.position, eye + aisle.with_length(along), aisle_width)
+    }
   }
+}
+
+// The waiter and the furniture won't make way, so the guest steps aside to see past them.
+fn peer_round(edit floor: Floor, viewer: Int, hopeful: Int) {
+  eye = floor.guests[viewer].position
+  bearing = (floor.guests[hopeful].position - eye).angle()
+  facing = replace(edit floor.guests[viewer].facing, bearing)
+  obstacle = floor.first_in_sight(viewer)
+  floor.guests[viewer].facing = facing
+  if obstacle is :guest(_) { return }
+  disc = floor.disc_of(obstacle) else return
+  aside = Vector.polar(bearing + pi / 2.0)
+  walk(edit floor.guests[viewer], aside * F64(70.0).copysign(aside.dot(eye - disc.center)))
 }
 
 // The guest's eye rests on each thing for one glance, and then sweeps on to the next.

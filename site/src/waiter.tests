@@ -83,3 +83,27 @@ test "a splash at a good moment always brings the ring one splash closer" {
     if is_good { expect splashes_needed(party.hearts) == needed - 1 }
   }
 }
+
+test "he stops for an admirer who's running along behind him" {
+  var party = Party(:vicarage, 1), offers = 0
+  for guest in 1..4 { arrange(edit party, guest, :guest(guest - 1)) }
+  arrange(edit party, 0, :waiter)
+  while party.ending is none {
+    was_walking = party.rounds.guest_at_tray() is none
+    party.step()
+    if was_walking and party.rounds.guest_at_tray() == 0 { offers += 1 }
+  }
+
+  expect offers >= 6
+}
+
+test "nobody has to wait half a minute for a good moment that's long enough to take" {
+  set_time_limit(2m)
+  var party = Party(each(Ball.all), each(0..12)), good_steps = 0
+  while party.ending is none {
+    party.step()
+    good_steps = if party.is_good_moment() { good_steps + 1 } else { 0 }
+    if good_steps == 18 { _ = party.splash() }
+    expect party.seconds - (party.splashes.last()?.seconds else 0.0) < 30.0
+  }
+}

@@ -41,8 +41,7 @@ pub fn draw_beam(pen: Pen, camera: Camera, party: Party, is_overlay: Bool = fals
 }
 
 fn distance_to_wall(eye: Vector, facing: F64) -> F64 {
-  direction = Vector.polar(facing)
-  along = eye.x * direction.x + eye.y * direction.y
+  along = eye.dot(Vector.polar(facing))
   (along * along + floor_radius * floor_radius - eye.length() * eye.length()).sqrt() - along
 }
 
