@@ -1,3 +1,5 @@
+import ./floor { floor_radius }
+
 // Rearranges the room so that the next splash lands on `guest`, who's looking at `thing`, and
 // splashes.
 pub fn arrange(edit party: Party, guest: Int, thing: Thing) {
@@ -60,4 +62,21 @@ test "the night ends at dawn" {
   let_pass(edit party, 2)
   expect party.ending == Ending.dawn
   expect party.splash() is none
+}
+
+// The claims on sight would say little about a guest whose place or facing wasn't a number.
+test "however the potion is spilled, everyone stays in the room" (
+  ball: Ball,
+  seed: u8,
+  pauses: [u8; 8],
+) {
+  set_time_limit(2m)
+  var party = Party(ball, seed)
+  for steps in pauses {
+    for _ in 0..Int(steps) { party.step() }
+    _ = party.splash()
+    for person in party.floor.guests + [party.floor.waiter] {
+      expect person.position.length() < floor_radius and person.facing.is_finite()
+    }
+  }
 }

@@ -2,6 +2,8 @@ import random
 import ./matchmaking { splashes_needed }
 import ./party { Ending, Party, arrange, let_pass }
 import ./season { Ball }
+import ./things { Thing }
+import ./vector { turn_toward }
 
 // Plays as a person would, who presses a little while after the moment looks good. They hold back
 // only if it passes soon enough for them to notice.

@@ -1,0 +1,110 @@
+// A guest at the waiter's tray. One sniff of the potion sets them looking all round the room.
+import math { pi, tau }
+import ./floor { Floor }
+import ./footwork { nudged_out, step_seconds, walk }
+import ./things { Thing }
+import ./vector { Vector, turn_toward }
+
+const sniffing_distance = 60.0
+const elbow_room = 88.0
+const aisle_width = 40.0
+const sidestep_speed = 70.0
+const longest_offer = 9.0
+
+// This is in radians a second, and is slow enough that no step skips a guest across the room.
+const gaze_speed = 3.6
+
+// The guest's eye has `turned` so far, and has `rested` for so many seconds on what they've `seen`.
+pub type Offer {
+  pub readonly guest: Int,
+  pub readonly rested: F64 = 0.0,
+  seen: Thing,
+  turned: F64 = 0.0,
+  seconds: F64 = 0.0,
+}
+
+pub fn Offer.new(floor: Floor, guest: Int) -> Offer {
+  Offer { guest, seen: floor.first_in_sight(guest) }
+}
+
+pub fn Offer.is_over(self) -> Bool { @turned > tau * 1.3 or @seconds > longest_offer }
+
+// `matches` lists those that it would help for the guest to fall for.
+pub fn Offer.step(edit self, edit floor: Floor, matches: [Int], glance: F64) {
+  claim floor.guests.size == old floor.guests.size
+
+  clear_space(edit floor, @guest)
+  if matches.first() is some(hopeful) {
+    part_the_crowd(edit floor, @guest, hopeful)
+    peer_round(edit floor, @guest, hopeful)
+  }
+
+  if floor.nearest_guest() == @guest { @look_round(edit floor, glance) }
+  @seconds += step_seconds
+}
+
+// The guest steps up to the tray and the others stand back, so it's plain who's nearest.
+fn clear_space(edit floor: Floor, chosen: Int) {
+  tray = floor.waiter.position
+  center = floor.guests[chosen].position
+  reach = floor.distance_from_waiter(chosen)
+  for guest, edit person in floor.guests {
+    if guest == chosen {
+      walk(edit person, (tray - person.position).with_length((reach - sniffing_distance) * 2.5))
+    } else {
+      person.position = nudged_out(person.position, tray, reach + 34.0)
+      person.position = nudged_out(person.position, center, elbow_room)
+    }
+  }
+}
+
+// The crowd parts between a guest and someone who'd suit them. Otherwise the head of a line could
+// seldom see its tail.
+fn part_the_crowd(edit floor: Floor, viewer: Int, hopeful: Int) {
+  eye = floor.guests[viewer].position
+  aisle = floor.guests[hopeful].position - eye
+  for guest, edit person in floor.guests {
+    if guest == viewer or guest == hopeful { continue }
+    along = (person.position - eye).dot(aisle.with_length(1.0))
+    if 0.0 < along < aisle.length() {
+      person.position = nudged_out(person.position, eye + aisle.with_length(along), aisle_width)
+    }
+  }
+}
+
+// The waiter and the furniture won't make way, so the guest steps aside to see past them.
+fn peer_round(edit floor: Floor, viewer: Int, hopeful: Int) {
+  eye = floor.guests[viewer].position
+  bearing = (floor.guests[hopeful].position - eye).angle()
+  facing = replace(edit floor.guests[viewer].facing, bearing)
+  obstacle = floor.first_in_sight(viewer)
+  floor.guests[viewer].facing = facing
+  if obstacle is :guest(_) { return }
+  disc = floor.disc_of(obstacle) else return
+  aside = Vector.polar(bearing + pi / 2.0)
+  walk(edit floor.guests[viewer], aside * sidestep_speed.copysign(aside.dot(eye - disc.center)))
+}
+
+// The guest's eye rests on each thing for one glance, and then sweeps on to the next.
+fn Offer.look_round(edit self, edit floor: Floor, glance: F64) {
+  before = floor.guests[@guest].facing
+  if @rested < glance and @seen != :wallpaper {
+    keep_in_view(edit floor, @guest, @seen)
+  } else {
+    floor.guests[@guest].facing += gaze_speed * step_seconds
+  }
+
+  seen = floor.first_in_sight(@guest)
+  @rested = if seen == @seen { @rested + step_seconds } else { 0.0 }
+  @seen = seen
+  @turned += floor.guests[@guest].facing - before
+}
+
+// Turns toward the middle of a thing, unless something nearer hides that part of it.
+fn keep_in_view(edit floor: Floor, guest: Int, thing: Thing) {
+  disc = floor.disc_of(thing) else return
+  before = floor.guests[guest].facing
+  wanted = (disc.center - floor.guests[guest].position).angle()
+  floor.guests[guest].facing = turn_toward(before, wanted, gaze_speed * step_seconds)
+  if floor.first_in_sight(guest) != thing { floor.guests[guest].facing = before }
+}
