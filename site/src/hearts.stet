@@ -44,11 +44,21 @@ pub spec fn Hearts.is_loop(self, guests: [Int]) -> Bool {
   @is_chain(guests) and @crushes[guests[guests.size - 1]] == Thing.guest(guests[0])
 }
 
+pub spec fn Hearts.holds_everyone(self, guests: [Int]) -> Bool {
+  every guest in 0..@crushes.size { guests.has(guest) }
+}
+
+// A chain takes in the whole party just when it's as long as the guest list.
+spec fn Hearts.size_tells_all(self, guests: [Int]) -> Bool {
+  guests.size <= @crushes.size and (guests.size == @crushes.size) == @holds_everyone(guests)
+}
+
 // Follows the attachments from a guest until they leave the guests, or come back on themselves.
 pub fn Hearts.chain_from(self, start: Int) -> List<Int> {
   require 0 <= start < @crushes.size
   claim @is_chain(result) and result[0] == start
   claim if @sweetheart(result[result.size - 1]) is some(next) { result.has(next) }
+  claim @size_tells_all(result)
 
   var chain: List<Int> = [start], is_met = List.filled(@crushes.size, false)
   is_met[start] = true
@@ -68,7 +78,7 @@ pub fn Hearts.chain_from(self, start: Int) -> List<Int> {
 // Returns the closed loop that a guest is in, starting with them, or no one if they aren't in one.
 pub fn Hearts.loop_through(self, guest: Int) -> List<Int> {
   require 0 <= guest < @crushes.size
-  claim result.is_empty() or @is_loop(result)
+  claim result.is_empty() or (@is_loop(result) and @size_tells_all(result))
 
   chain = @chain_from(guest)
   if @sweetheart(chain[chain.size - 1]) == guest { chain } else { [] }
@@ -76,7 +86,7 @@ pub fn Hearts.loop_through(self, guest: Int) -> List<Int> {
 
 // The ring is the largest closed loop. Those who only trail after it aren't part of it.
 pub fn Hearts.ring(self) -> List<Int> {
-  claim result.is_empty() or @is_loop(result)
+  claim result.is_empty() or (@is_loop(result) and @size_tells_all(result))
   claim every guest in 0..@crushes.size { @loop_through(guest).size <= result.size }
 
   var largest = List<Int>()
@@ -89,26 +99,25 @@ pub fn Hearts.ring(self) -> List<Int> {
 }
 
 pub fn Hearts.is_one_ring(self) -> Bool {
-  claim if result { @is_loop(@ring()) }
-  claim if result {
-    every guest in 0..@crushes.size { @ring().has(guest) }
-  }
-
+  claim result == (@is_loop(@ring()) and @holds_everyone(@ring()))
   claim if result {
     every crush in @crushes { crush is some(:guest(_)) }
   }
 
   ring = @ring()
-  not ring.is_empty() and every guest in 0..@crushes.size { ring.has(guest) }
+  not ring.is_empty() and ring.size == @crushes.size
 }
 
-// No closed loop is overlooked: the ring is at least as large as any that there is.
+// No closed loop is overlooked: the ring is at least as large as any that there is, and a loop of
+// the whole party always wins.
 pub proof fn no_loop_is_larger(hearts: Hearts, guests: [Int]) {
   require hearts.is_loop(guests)
   claim hearts.ring().size >= guests.size
+  claim if hearts.holds_everyone(guests) { hearts.is_one_ring() }
 
   chain = hearts.chain_from(guests[0])
   chains_agree(hearts, chain, guests, min(chain.size, guests.size))
+  prove chain == guests
 }
 
 // Two chains that start with the same guest go on the same way, since each guest has one crush.
