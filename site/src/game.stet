@@ -1,4 +1,5 @@
 // The state of the page, and all that can change it.
+import router
 import storage
 import ./demo
 import ./diary { Diary }
@@ -20,7 +21,10 @@ pub live progress = @saved_diary.value
 // This is how long the room has been on show since the night was decided.
 var encore_seconds = 0.0
 
-fn new_party(ball: Ball) -> Party { Party(ball, Random.below(1_000_000)) }
+// An address that ends in something like ?seed=7 always gets the same guests and the same start.
+fn new_party(ball: Ball) -> Party {
+  Party(ball, router.query("seed")?.to_int() else Random.below(1_000_000))
+}
 
 pub fn start(ball: Ball) {
   sound.wake()

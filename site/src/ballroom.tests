@@ -1,0 +1,123 @@
+// These run a twin of the page's party, and read the canvas at the places where things should be.
+import test_tabs { BrowserTab, TestColor, css, open_tab, wait }
+import ./art/camera { Camera }
+import ./party { Party }
+import ./vector { Vector }
+
+with test_tabs
+
+type Twins { tab: BrowserTab, party: Party }
+
+fn open_twins() -> Twins {
+  tab = open_tab("/?seed=1")
+  tab.set_reduced_motion(true)
+  tab.set_frame_rate(10)
+  tab.click("Play The Vicarage Hop")
+  var twins = Twins { tab, party: Party(:vicarage, 1) }
+  for _ in 0..5 { twins.next_frame() }
+  twins
+}
+
+fn Twins.next_frame(edit self) {
+  wait(100ms)
+  for _ in 0..6 { @party.step() }
+}
+
+fn Twins.wait_until(edit self, is_wanted: fn(Party) -> Bool) {
+  while not is_wanted(@party) { @next_frame() }
+}
+
+fn Twins.splash(edit self) {
+  @tab.press("space")
+  _ = @party.splash()
+}
+
+fn Twins.place(self, guest: Int) -> Vector { @party.floor.guests[guest].position }
+
+fn Twins.color_at(self, place: Vector, height: F64 = 0.0) -> TestColor {
+  box = @tab.bounding_box(css("#ballroom"))
+  camera = Camera.fitting(box.width, box.height)
+  pixel = camera.origin + camera.project(place, height: height) * camera.scale
+  @tab.color_at(css("#ballroom"), pixel.x, pixel.y)
+}
+
+// Waits until the hearts that travel along the ribbons are well clear of their middles.
+fn Twins.wait_for_bare_ribbons(edit self) {
+  @next_frame()
+  @wait_until(party => (party.seconds * 0.8 + 0.1).floor_mod(1.0) < 0.2)
+}
+
+fn Twins.ribbon_color(self, from: Vector, to: Vector) -> Text {
+  hex(@color_at((from + to) / 2.0, height: 18.0))
+}
+
+fn hex(color: TestColor) -> Text { "#{color.r.hex(2)}{color.g.hex(2)}{color.b.hex(2)}" }
+
+test "each guest is drawn where they stand, in their own color" {
+  set_time_limit(2m)
+  twins = open_twins()
+  for guest, character in twins.party.roster {
+    expect hex(twins.color_at(twins.place(guest) + Vector { x: -7.0 }, height: 17.0))
+      == character.color
+  }
+}
+
+test "the gaze is drawn the way that the nearest guest faces, and is gold for a good match" {
+  set_time_limit(2m)
+  var twins = open_twins()
+  is_good = each(true, false)
+  twins.wait_until(party => party.is_good_moment() == is_good and bare_arrowhead(party) is not none)
+  arrowhead = bare_arrowhead(twins.party) else panic("it was there a moment ago")
+  (red, green, blue) = if is_good { (255, 214, 64) } else { (200, 220, 255) }
+
+  // The arrow is painted a second time, faintly, and that blend can round down by one.
+  color = twins.color_at(arrowhead)
+  expect [red - color.r, green - color.g, blue - color.b].all(gap => 0 <= gap <= 1)
+}
+
+// Finds the head of the gaze's arrow, if it's holding still and nobody stands in front of it.
+fn bare_arrowhead(party: Party) -> Vector? {
+  guest = party.floor.nearest_guest()
+  length = try party.floor.sight_distance(guest, party.floor.first_in_sight(guest))
+  viewer = party.floor.guests[guest]
+  head = viewer.position + Vector.polar(viewer.facing, length - 20.0)
+  is_covered = (party.floor.guests + [party.floor.waiter]).any(person => {
+    (person.position.x - head.x).abs() < 35.0 and -15.0 < person.position.y - head.y < 170.0
+  })
+
+  if is_covered or party.rounds.seconds_staring() < 0.3 { none } else { head }
+}
+
+test "a ribbon runs to the coat rack in blue" {
+  set_time_limit(2m)
+  var twins = open_twins()
+  twins.wait_until(
+    party => party.floor.first_in_sight(party.floor.nearest_guest()) == :prop(:coat_rack)
+  )
+  suitor = twins.party.floor.nearest_guest()
+  twins.splash()
+  twins.wait_for_bare_ribbons()
+  expect twins.ribbon_color(twins.place(suitor), twins.party.floor.props[:coat_rack]) == "#9fc4ff"
+}
+
+test "a chain's ribbons are pink, and turn gold when it closes" {
+  set_time_limit(2m)
+  var twins = open_twins()
+  for made in 1..=4 {
+    twins.wait_until(party => party.is_good_moment())
+    admirer = twins.party.floor.nearest_guest()
+    twins.splash()
+    if made == 1 {
+      twins.wait_for_bare_ribbons()
+      beloved = twins.party.hearts.sweetheart(admirer) else panic("the match wasn't made")
+      expect twins.ribbon_color(twins.place(admirer), twins.place(beloved)) == "#ff5d9e"
+    }
+  }
+
+  for _ in 0..40 { twins.next_frame() }
+  twins.wait_for_bare_ribbons()
+  ring = twins.party.hearts.ring()
+  for i in 0..4 {
+    expect twins.ribbon_color(twins.place(ring[i]), twins.place(ring[(i + 1) % 4])) == "#f2c14e"
+  }
+}
