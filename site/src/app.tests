@@ -4,8 +4,8 @@ with test_tabs
 
 fn text_of(tab: BrowserTab, selector: Str) -> Text { tab.texts(css(selector)).join("|") }
 
-fn start_ball() -> BrowserTab {
-  tab = open_tab("/")
+fn start_ball(address: Str = "/") -> BrowserTab {
+  tab = open_tab(address)
   tab.set_frame_rate(10)
   tab.click("Play The Vicarage Hop")
   wait(500ms)
@@ -64,6 +64,7 @@ test "the key, the button and the floor each pour one drop, and a held key pours
 }
 
 test "nobody counts toward the ring until the last match closes it" {
+  set_time_limit(2m)
   tab = start_ball()
   for _ in 0..4 {
     expect text_of(tab, "#ring") == "0 of 4"
@@ -96,6 +97,7 @@ test "a double click on Play doesn't spill a drop" {
 }
 
 test "a win is reported in the paper, which leads on to the next ball" {
+  set_time_limit(2m)
   tab = start_ball()
   win(tab)
   expect text_of(tab, ".paper h2") == "Love goes round at the vicarage"
@@ -153,6 +155,7 @@ fn ratings(tab: BrowserTab) -> List<Text> {
 }
 
 test "a win is remembered, even by someone who leaves before the paper comes" {
+  set_time_limit(2m)
   tab = start_ball()
   for _ in 0..4 { make_a_match(tab) }
   tab.reload()
@@ -161,6 +164,7 @@ test "a win is remembered, even by someone who leaves before the paper comes" {
 }
 
 test "a wasted drop costs a heart, but a better night isn't forgotten" {
+  set_time_limit(2m)
   tab = start_ball()
   tab.store(:local, "diary", `{"ratings":{"vicarage":3}}`)
   expect becomes_true(30s, () => text_of(tab, "#seen") == "The coat rack")
@@ -188,6 +192,7 @@ test "a diary that can't be read is treated as empty" {
 }
 
 test "a pause stops the clock, and the key that ends it spills nothing" {
+  set_time_limit(2m)
   tab = start_ball()
   tab.press(each("p", "escape"))
   wait(5s)
@@ -231,6 +236,8 @@ test "the sound can be turned off, and stays off" {
   expect tab.is_visible("Turn sound on")
   tab.press("m")
   expect tab.is_visible("Turn sound off")
+  for key in ["p", "m", "p"] { tab.press(key) }
+  expect tab.is_visible("Turn sound on")
 }
 
 test "on a phone, the scores and the button are both in view, and a tap pours one drop" {
@@ -249,4 +256,32 @@ test "on a phone, the scores and the button are both in view, and a tap pours on
   tab.tap("Splash")
   tab.tap(css("#ballroom"))
   expect text_of(tab, "#drops") == "16 drops"
+}
+
+fn splash_when(tab: BrowserTab, guest: Str, seen: Str) {
+  expect becomes_true(
+    60s,
+    () => text_of(tab, "#nearest") == guest and text_of(tab, "#seen") == seen,
+  )
+  tab.press("space")
+}
+
+test "a couple is a ring of two, a hanger-on doesn't count, and a new splash breaks it up" {
+  set_time_limit(2m)
+  tab = start_ball("/?seed=1")
+  splash_when(tab, "The Widow Thrice", "Mr. Dactyl")
+  splash_when(tab, "Mr. Dactyl", "The Widow Thrice")
+  expect tab.is_visible("Mr. Dactyl falls for the Widow Thrice.")
+  splash_when(tab, "Lady Marzipan", "Mr. Dactyl")
+  expect text_of(tab, "#ring") == "2 of 4" and text_of(tab, "#chain") == "3"
+  expect tab.texts(css(".in-ring b")) == ["The Widow Thrice", "Mr. Dactyl"]
+  splash_when(tab, "The Widow Thrice", "The coat rack")
+  expect text_of(tab, "#ring") == "0 of 4" and text_of(tab, "#chain") == "3"
+  expect tab.texts(css(".dance-card span"))
+    == ["adores the coat rack", "adores Mr. Dactyl", "adores the Widow Thrice", "is unattached"]
+}
+
+test "clicking about at random breaks nothing" {
+  set_time_limit(2m)
+  start_ball().run_random_steps(60)
 }

@@ -55,7 +55,7 @@ dt, small, h2 {
   color: var(--gold);
 }
 
-.dance-card { grid-area: side; padding: 1rem 1.25rem 1rem 0.5rem; overflow-y: auto }
+.dance-card { position: relative; grid-area: side; padding: 1rem 1.25rem 1rem 0.5rem; overflow-y: auto }
 .dance-card h2 { margin: 0 0 0.6rem }
 .dance-card ul { display: grid; gap: 0.4rem; margin: 0; padding: 0; list-style: none }
 

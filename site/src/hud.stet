@@ -77,6 +77,11 @@ pub view DanceCard() {
 
   <aside class="dance-card" aria-label="Dance card">
     <h2>"Dance card"</h2>
+    <p class="sr-only" role="status">
+      if game.party.splashes.last() is some(splash) {
+        "{capitalized(game.party.roster[splash.guest].name)} falls for {name_of(game.party, splash.thing)}."
+      }
+    </p>
     <ul>
       for guest, character in game.party.roster key guest {
         <li class.in-ring={@ring.has(guest)}>

@@ -1,6 +1,14 @@
 import widgets/dialog
 import widgets/shortcuts { KeyCaps }
 import ./game
+import ./sound
+
+// Keys don't leave a dialog, so it has to hear the ones that it lists for itself.
+fn press_key(event: KeyEvent) {
+  if event.repeat { return }
+  if shortcuts.keys_of(event) == "p" { game.resume() }
+  if shortcuts.keys_of(event) == "m" { sound.toggle() }
+}
 
 // This is shown while the game is paused.
 pub view Interval() {
@@ -8,7 +16,7 @@ pub view Interval() {
     class="interval dark"
     aria-label="Paused"
     on.close={game.resume()}
-    on.keydown={if event.key == "p" and not event.repeat { game.resume() }}
+    on.keydown={press_key(event)}
   >
     <h2>"The band takes a breather"</h2>
     <p>"Splash when the gaze turns gold. Only a closed loop counts toward the ring."</p>
