@@ -31,7 +31,8 @@ These are proved, for every call that returns:
 
 - **Each guest adores at most one thing,** and never themself. A splash replaces that guest's
   attachment and nobody else's, and the passing of time changes none.
-- **A splash lands on the nearest guest.** No other is closer to the waiter.
+- **A splash lands on the nearest guest.** No other is closer to the waiter. Measuring one guest's
+  distance is only tested.
 - **The choice is the nearest thing in their line of sight,** out of all the guests, the props and
   the waiter. It's the wallpaper only when that line meets nothing. Measuring how far the line runs
   to one thing is only tested.

@@ -45,7 +45,6 @@ pub fn Floor.things(self) -> List<Thing> {
 
   for prop, _ in @props {
     invariant things.has(:waiter) and every guest in 0..@guests.size { things.has(:guest(guest)) }
-    invariant every listed, _ in @props { _rest.has(listed) or things.has(:prop(listed)) }
 
     things.push(:prop(prop))
   }

@@ -63,6 +63,7 @@ pub fn Hearts.chain_from(self, start: Int) -> List<Int> {
   var chain: List<Int> = [start], is_met = List.filled(@crushes.size, false)
   is_met[start] = true
   loop {
+    // The chain stays a chain, and meets someone new each time round, so the walk has to end.
     invariant @is_chain(chain) and chain[0] == start and is_met.size == @crushes.size
     invariant every guest in 0..is_met.size { is_met[guest] == chain.has(guest) }
     invariant chain.size == is_met.count(met => met)
