@@ -105,7 +105,7 @@ test "a win is reported in the paper, which leads on to the next ball" {
   // The paper and the dance card name the same beloved for each guest.
   (names, crushes) = (tab.texts(css(".dance-card b")), tab.texts(css(".dance-card span")))
   stories = tab.texts(css(".notices li"))
-  expect stories.size == 4
+  expect stories.size == 4 and tab.count(css(".notices .in-ring")) == 4
   for i, name in names {
     beloved = crushes[i].strip_prefix("adores ") else panic("{name} is unattached")
     expect stories.count(story => story.starts_with(name) and story.contains(beloved)) == 1

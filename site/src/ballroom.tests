@@ -44,7 +44,7 @@ fn Twins.color_at(self, place: Vector, height: F64 = 0.0) -> TestColor {
 // Waits until the hearts that travel along the ribbons are well clear of their middles.
 fn Twins.wait_for_bare_ribbons(edit self) {
   @next_frame()
-  @wait_until(party => (party.seconds * 0.8 + 0.1).floor_mod(1.0) < 0.2)
+  @wait_until(party => (party.seconds * 0.8 + 0.2).floor_mod(1.0) < 0.4)
 }
 
 fn Twins.ribbon_color(self, from: Vector, to: Vector) -> Text {
@@ -81,11 +81,13 @@ fn bare_arrowhead(party: Party) -> Vector? {
   length = try party.floor.sight_distance(guest, party.floor.first_in_sight(guest))
   viewer = party.floor.guests[guest]
   head = viewer.position + Vector.polar(viewer.facing, length - 20.0)
-  is_covered = (party.floor.guests + [party.floor.waiter]).any(person => {
-    (person.position.x - head.x).abs() < 35.0 and -15.0 < person.position.y - head.y < 170.0
-  })
+  if is_covered(party, head, 35.0) or party.rounds.seconds_staring() < 0.3 { none } else { head }
+}
 
-  if is_covered or party.rounds.seconds_staring() < 0.3 { none } else { head }
+fn is_covered(party: Party, place: Vector, half_width: F64) -> Bool {
+  (party.floor.guests + [party.floor.waiter]).any(person => {
+    (person.position.x - place.x).abs() < half_width and -45.0 < person.position.y - place.y < 170.0
+  })
 }
 
 test "a ribbon runs to the coat rack in blue" {
@@ -114,10 +116,26 @@ test "a chain's ribbons are pink, and turn gold when it closes" {
     }
   }
 
-  for _ in 0..40 { twins.next_frame() }
-  twins.wait_for_bare_ribbons()
-  ring = twins.party.hearts.ring()
-  for i in 0..4 {
-    expect twins.ribbon_color(twins.place(ring[i]), twins.place(ring[(i + 1) % 4])) == "#f2c14e"
+  // The dancers hide some of the ribbons, so each is read as the ring turns it into view.
+  var unread = Set.of([0, 1, 2, 3])
+  for _ in 0..20 { twins.next_frame() }
+  while not unread.is_empty() {
+    twins.wait_for_bare_ribbons()
+    for guest in copy unread {
+      beloved = twins.party.hearts.sweetheart(guest) else panic("the ring is broken")
+      (from, to) = (twins.place(guest), twins.place(beloved))
+      if is_covered(twins.party, (from + to) / 2.0, 35.0) { continue }
+      expect twins.ribbon_color(from, to) == "#f2c14e"
+      _ = unread.swap_remove(guest)
+    }
   }
+}
+
+test "the good match that's in sight has a gold heart overhead" {
+  set_time_limit(2m)
+  var twins = open_twins()
+  twins.wait_until(party => party.is_good_moment())
+  :guest(seen) = twins.party.floor.first_in_sight(twins.party.floor.nearest_guest())
+    else panic("a good match is a guest")
+  expect hex(twins.color_at(twins.place(seen), height: 86.0)) == "#ffd640"
 }

@@ -3,17 +3,18 @@ import math { pi, tau }
 import random { Rng }
 import ./floor { Disc, Floor, Person, floor_radius, person_radius }
 import ./hearts { Hearts }
+import ./matchmaking { admirer_count }
 import ./vector { Vector, turn_toward }
 
 // The party moves in short, equal steps, so that it plays the same on every screen.
 pub const step_seconds = 1.0 / 60.0
 
 // Speeds are in floor units a second.
-const strolling_speed = 44.0
+const strolling_speed = 50.0
 const running_speed = 200.0
 const turning_speed = 7.0
-const following_gap = 52.0
-const personal_space = 10.0
+const following_gap = 60.0
+const personal_space = 18.0
 
 // Moves everyone by one step, except a guest who's busy with the waiter.
 pub fn move_guests(edit floor: Floor, hearts: Hearts, busy: Int?, edit rng: Rng, seconds: F64) {
@@ -25,7 +26,7 @@ pub fn move_guests(edit floor: Floor, hearts: Hearts, busy: Int?, edit rng: Rng,
     var person = floor.guests[guest]
     circle = hearts.loop_through(guest)
     match hearts.crushes[guest] {
-      none => mill(edit person, edit rng)
+      none => mill(edit person, floor, admirer_count(hearts, :guest(guest)) > 0, edit rng)
       some(:wallpaper) => admire_wallpaper(edit person)
       some(thing) => {
         beloved = floor.disc_of(thing) else panic("a guest adores something that isn't here")
@@ -58,20 +59,47 @@ fn face(edit person: Person, angle: F64) {
   person.facing = turn_toward(person.facing, angle, turning_speed * step_seconds)
 }
 
-// Free guests drift round the room against the waiter. That also bends a line of followers, so its
-// leader has a chance of seeing its tail.
-fn mill(edit person: Person, edit rng: Rng) {
+fn mill(edit person: Person, floor: Floor, is_leading: Bool, edit rng: Rng) {
   person.patience -= step_seconds
   if person.patience <= 0.0 {
-    angle = person.position.angle() - 0.5 - 0.8 * rng.float()
-    person.goal = Vector.polar(angle, 145.0 + 110.0 * rng.float())
+    person.goal = roomy_spot(floor, person.position.angle(), is_leading, edit rng)
     person.patience = 2.5 + 2.0 * rng.float()
   }
 
   ahead = person.goal - person.position
   if ahead.length() < 4.0 { return }
-  walk(edit person, ahead.with_length(strolling_speed))
-  face(edit person, ahead.angle())
+  heading = ahead.with_length(1.0) + shyness(floor, person.position)
+  walk(edit person, heading.with_length(strolling_speed))
+  face(edit person, heading.angle())
+}
+
+// A stroller steers round the others, and gives the waiter's stop a wide berth, or it would be a
+// jam.
+fn shyness(floor: Floor, position: Vector) -> Vector {
+  var push = Vector {}
+  for other in floor.guests + [floor.waiter] {
+    away = position - other.position
+    push += away.with_length(max(0.0, 1.0 - away.length() / 150.0))
+  }
+
+  push
+}
+
+// Picks the least crowded of a few places, so that the party spreads over the floor. The leader of
+// a line always goes the same way round, which bends the line and keeps it from tangling.
+fn roomy_spot(floor: Floor, angle: F64, is_leading: Bool, edit rng: Rng) -> Vector {
+  var best = Vector {}, most_room = -1.0
+  for _ in 0..6 {
+    turn = if is_leading { -0.6 - 0.9 * rng.float() } else { 3.6 * rng.float() - 2.0 }
+    spot = Vector.polar(angle + turn, 120.0 + 135.0 * rng.float())
+    room = floor.guests.sum(
+      other => min(spot.distance_to(other.position), 170.0)
+        + min(spot.distance_to(other.goal), 170.0)
+    )
+    if room > most_room { (best, most_room) = (spot, room) }
+  }
+
+  best
 }
 
 fn follow(edit person: Person, beloved: Disc) {
@@ -87,7 +115,7 @@ fn follow(edit person: Person, beloved: Disc) {
 // Furniture doesn't go anywhere, so its suitors pace to and fro in front of it.
 fn serenade(edit person: Person, prop: Disc, seconds: F64) {
   angle = prop.center.angle() + pi + 0.7 * (seconds * 0.9).sin()
-  hurry_to(edit person, prop.center + Vector.polar(angle, prop.radius + 34.0))
+  hurry_to(edit person, prop.center + Vector.polar(angle, prop.radius + 40.0))
 }
 
 fn admire_wallpaper(edit person: Person) {

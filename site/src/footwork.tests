@@ -15,12 +15,18 @@ fn mingle(edit floor: Floor, hearts: Hearts, from: Int, to: Int) {
 test "free guests mill about, and stay in the room" {
   party = Party(:royal, 1)
   var floor = copy party.floor
+  var farthest = List.filled(12, 0.0)
   start = each(0..3)
-  mingle(edit floor, party.hearts, start, start + 12)
-  for guest, person in floor.guests {
-    expect person.position.distance_to(party.floor.guests[guest].position) > 40.0
-    expect person.position.length() < floor_radius
+  for second in start..start + 12 {
+    mingle(edit floor, party.hearts, second, second + 1)
+    for guest, person in floor.guests {
+      farthest[guest] =
+        max(farthest[guest], person.position.distance_to(party.floor.guests[guest].position))
+      expect person.position.length() < floor_radius
+    }
   }
+
+  expect farthest.all(distance => distance > 40.0)
 }
 
 test "a smitten guest keeps up with whatever they adore" {

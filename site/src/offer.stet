@@ -19,6 +19,7 @@ pub type Offer {
   pub readonly guest: Int,
   pub readonly rested: F64 = 0.0,
   seen: Thing,
+  passed_over: Set<Thing> = Set(),
   turned: F64 = 0.0,
   seconds: F64 = 0.0,
 }
@@ -39,7 +40,7 @@ pub fn Offer.step(edit self, edit floor: Floor, matches: [Int], glance: F64) {
     peer_round(edit floor, @guest, hopeful)
   }
 
-  if floor.nearest_guest() == @guest { @look_round(edit floor, glance) }
+  if floor.nearest_guest() == @guest { @look_round(edit floor, matches, glance) }
   @seconds += step_seconds
 }
 
@@ -85,12 +86,14 @@ fn peer_round(edit floor: Floor, viewer: Int, hopeful: Int) {
   walk(edit floor.guests[viewer], aside * sidestep_speed.copysign(aside.dot(eye - disc.center)))
 }
 
-// The guest's eye rests on each thing for one glance, and then sweeps on to the next.
-fn Offer.look_round(edit self, edit floor: Floor, glance: F64) {
+// The guest's eye rests on each thing for one glance, and then sweeps on to the next. Only a good
+// match gets a second glance, or a neighbor who kept drifting into view would use up the offer.
+fn Offer.look_round(edit self, edit floor: Floor, matches: [Int], glance: F64) {
   before = floor.guests[@guest].facing
-  if @rested < glance and @seen != :wallpaper {
+  if @rested < glance and @seen != :wallpaper and not @passed_over.has(@seen) {
     keep_in_view(edit floor, @guest, @seen)
   } else {
+    if not (@seen is :guest(other) and matches.has(other)) { @passed_over.add(@seen) }
     floor.guests[@guest].facing += gaze_speed * step_seconds
   }
 

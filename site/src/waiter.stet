@@ -12,7 +12,7 @@ const widest_lap = 236.0
 const narrowest_lap = 110.0
 
 // The scent has to carry to an admirer who is running along behind him.
-const scent_distance = 110.0
+const scent_distance = 120.0
 
 const hurry_seconds = 1.0
 const snub_seconds = 4.0
