@@ -61,6 +61,8 @@ h2 {
 #review { font-size: 0.9rem; font-style: italic }
 
 .notices { margin: 0; padding: 0 0 0 1.5rem; border-left: 1px solid; list-style: none }
+.notices:not(:has(li:nth-child(5))) { --portrait-size: 4.2rem; font-size: 1.25rem }
+.notices:not(:has(li:nth-child(5))) li { align-items: center; gap: 0.9rem; margin-bottom: 1.2rem }
 .notices:has(li:nth-child(8)) { columns: 2; column-gap: 1.25rem; font-size: 0.86rem }
 .notices li { display: flex; align-items: start; gap: 0.6rem; margin: 0 0 0.7rem; line-height: 1.25; break-inside: avoid }
 .notices .in-ring { --portrait-ground: #e8b84a }
@@ -86,6 +88,7 @@ footer .onward:hover { background: #8c1f45 }
 @media (max-width: 44rem) {
   article { grid-template-columns: minmax(0, 1fr); padding: 0.75rem 1rem }
   .notices { margin-top: 0.6rem; padding: 0.8rem 0 0; border-top: 1px solid; border-left: 0 }
+  .notices:not(:has(li:nth-child(5))) { --portrait-size: 3rem; font-size: inherit }
   .notices:has(li:nth-child(8)) { columns: 1; font-size: inherit }
   footer { display: grid; grid-template-columns: 1fr 1fr; padding: 0.6rem 1rem }
   footer button { padding-inline: 0.4rem; font-size: 0.85rem; white-space: normal; line-height: 1.1 }

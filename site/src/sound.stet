@@ -1,7 +1,7 @@
 // Makes the page's sounds with Web Audio. Nothing is heard before the player starts a ball.
 import browser
 import storage
-import ./waltz { Note, Voice }
+import ./waltz { Voice }
 
 live saved_muting = storage.slot("muted", false)
 pub live is_muted = @saved_muting.value

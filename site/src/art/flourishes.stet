@@ -1,7 +1,7 @@
 // Spray, sighs and confetti. Each is worked out from how long ago its splash was, and has no state.
 import browser
 import math { tau }
-import ../party { Ending, Party, Splash }
+import ../party { Ending, Party }
 import ../vector { Vector }
 import ../words
 import ./camera { Camera, room_radius }

@@ -5,7 +5,7 @@ import ../floor { floor_radius }
 import ../party { Party }
 import ../vector { Vector }
 import ./camera { Camera }
-import ./pen { Pen, at, cream, gold, heart_outline, ink, line, rose, shape }
+import ./pen { Pen, at, cream, heart_outline, ink, line, shape }
 
 const good_tint = "255 214 64"
 const other_tint = "200 220 255"
