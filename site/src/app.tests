@@ -76,8 +76,10 @@ test "nobody counts toward the ring until the last match closes it" {
     and tab.is_visible("The ring is closed, and everybody dances!")
 }
 
+// Nobody adores a guest yet, so it takes just four good matches.
 fn win(tab: BrowserTab) {
-  while not tab.is_visible(css("#ring", text: "4 of 4")) { make_a_match(tab) }
+  for _ in 0..4 { make_a_match(tab) }
+  expect text_of(tab, "#ring") == "4 of 4"
   expect becomes_true(7s, () => tab.is_visible("The Morning Tattler"))
   wait(1s)  // The paper spins in.
 }

@@ -23,8 +23,14 @@ fn Twins.next_frame(edit self) {
   for _ in 0..6 { @party.step() }
 }
 
-fn Twins.wait_until(edit self, is_wanted: fn(Party) -> Bool) {
-  while not is_wanted(@party) { @next_frame() }
+// Gives up after half a minute of the party's time, and says what never came.
+fn Twins.wait_for(edit self, description: Str, is_wanted: fn(Party) -> Bool) {
+  for _ in 0..300 {
+    if is_wanted(@party) { return }
+    @next_frame()
+  }
+
+  panic("half a minute went by without {description}")
 }
 
 fn Twins.splash(edit self) {
@@ -44,7 +50,7 @@ fn Twins.color_at(self, place: Vector, height: F64 = 0.0) -> TestColor {
 // Waits until the hearts that travel along the ribbons are well clear of their middles.
 fn Twins.wait_for_bare_ribbons(edit self) {
   @next_frame()
-  @wait_until(party => (party.seconds * 0.8 + 0.2).floor_mod(1.0) < 0.4)
+  @wait_for("bare ribbons", party => (party.seconds * 0.8 + 0.2).floor_mod(1.0) < 0.4)
 }
 
 fn Twins.ribbon_color(self, from: Vector, to: Vector) -> Text {
@@ -66,7 +72,10 @@ test "the gaze is drawn the way that the nearest guest faces, and is gold for a 
   set_time_limit(2m)
   var twins = open_twins()
   is_good = each(true, false)
-  twins.wait_until(party => party.is_good_moment() == is_good and bare_arrowhead(party) is not none)
+  twins.wait_for(
+    "an arrowhead in plain view",
+    party => party.is_good_moment() == is_good and bare_arrowhead(party) is not none,
+  )
   arrowhead = bare_arrowhead(twins.party) else panic("it was there a moment ago")
   (red, green, blue) = if is_good { (255, 214, 64) } else { (200, 220, 255) }
 
@@ -93,8 +102,9 @@ fn is_covered(party: Party, place: Vector, half_width: F64) -> Bool {
 test "a ribbon runs to the coat rack in blue" {
   set_time_limit(2m)
   var twins = open_twins()
-  twins.wait_until(
-    party => party.floor.first_in_sight(party.floor.nearest_guest()) == :prop(:coat_rack)
+  twins.wait_for(
+    "a look at the coat rack",
+    party => party.floor.first_in_sight(party.floor.nearest_guest()) == :prop(:coat_rack),
   )
   suitor = twins.party.floor.nearest_guest()
   twins.splash()
@@ -106,7 +116,7 @@ test "a chain's ribbons are pink, and turn gold when it closes" {
   set_time_limit(2m)
   var twins = open_twins()
   for made in 1..=4 {
-    twins.wait_until(party => party.is_good_moment())
+    twins.wait_for("a good moment", party => party.is_good_moment())
     admirer = twins.party.floor.nearest_guest()
     twins.splash()
     if made == 1 {
@@ -119,7 +129,8 @@ test "a chain's ribbons are pink, and turn gold when it closes" {
   // The dancers hide some of the ribbons, so each is read as the ring turns it into view.
   var unread = Set.of([0, 1, 2, 3])
   for _ in 0..20 { twins.next_frame() }
-  while not unread.is_empty() {
+  for _ in 0..15 {
+    if unread.is_empty() { break }
     twins.wait_for_bare_ribbons()
     for guest in copy unread {
       beloved = twins.party.hearts.sweetheart(guest) else panic("the ring is broken")
@@ -129,12 +140,14 @@ test "a chain's ribbons are pink, and turn gold when it closes" {
       _ = unread.swap_remove(guest)
     }
   }
+
+  expect unread.is_empty()
 }
 
 test "the good match that's in sight has a gold heart overhead" {
   set_time_limit(2m)
   var twins = open_twins()
-  twins.wait_until(party => party.is_good_moment())
+  twins.wait_for("a good moment", party => party.is_good_moment())
   :guest(seen) = twins.party.floor.first_in_sight(twins.party.floor.nearest_guest())
     else panic("a good match is a guest")
   expect hex(twins.color_at(twins.place(seen), height: 86.0)) == "#ffd640"

@@ -21,6 +21,17 @@ pub fn let_pass(edit party: Party, seconds: Int) {
   for _ in 0..seconds * 60 { party.step() }
 }
 
+// Takes a step and returns true, unless the night is over. A loop on this can't run on for ever,
+// since it fails if the clock stops or dawn is late.
+pub fn goes_on(edit party: Party) -> Bool {
+  if party.ending is not none { return false }
+  before = party.seconds
+  party.step()
+  expect party.seconds > before + 0.01
+  expect party.seconds < party.ball.seconds or party.ending == Ending.dawn
+  true
+}
+
 fn close_ring(edit party: Party) {
   for guest in 0..4 { arrange(edit party, guest, :guest((guest + 1) % 4)) }
 }

@@ -1,6 +1,6 @@
 import random
 import ./matchmaking { splashes_needed }
-import ./party { Ending, Party, arrange, let_pass }
+import ./party { Ending, Party, arrange, goes_on, let_pass }
 import ./season { Ball }
 import ./things { Thing }
 import ./vector { turn_toward }
@@ -9,8 +9,7 @@ import ./vector { turn_toward }
 // only if it passes soon enough for them to notice.
 fn play(edit party: Party, reaction: F64, seed: Int) {
   var rng = random.new(seed)
-  while party.ending is none {
-    party.step()
+  while goes_on(edit party) {
     if not party.is_good_moment() { continue }
     var delay = reaction * (0.7 + 0.6 * rng.float())
     while delay > 0.0 and (party.is_good_moment() or delay < reaction * 0.6) {
@@ -39,7 +38,7 @@ test "someone with slow reactions can still win the first ball" {
 
 test "pressing without looking doesn't win" {
   var party = Party(:soiree, each(0..6))
-  while party.ending is none {
+  for _ in 0..party.ball.drops {
     let_pass(edit party, 3)
     _ = party.splash()
   }
@@ -50,10 +49,10 @@ test "pressing without looking doesn't win" {
 // While everyone is wanted, it's chance whom he hurries past. The next test has only one to find.
 test "left alone, the waiter laps the room, and doesn't stay with the same few guests" {
   var party = Party(:soiree, each(0..3)), offered = Set<Int>(), turned = 0.0
-  while party.ending is none {
-    before = party.floor.waiter.position.angle()
-    party.step()
+  var before = party.floor.waiter.position.angle()
+  while goes_on(edit party) {
     turned += turn_toward(before, party.floor.waiter.position.angle(), pi) - before
+    before = party.floor.waiter.position.angle()
     if party.rounds.guest_at_tray() is some(guest) { offered.add(guest) }
   }
 
@@ -73,9 +72,7 @@ test "he comes back for a guest who's been left courting something" {
 
 test "a splash at a good moment always brings the ring one splash closer" {
   var party = Party(:regimental, each(0..4))
-  while party.ending is none {
-    party.step()
-
+  while goes_on(edit party) {
     // Some wild splashes make rivals and small loops to untangle.
     is_good = party.is_good_moment()
     is_wild = party.splashes.size < 4 and party.seconds > F64(party.splashes.size)
@@ -90,10 +87,10 @@ test "he stops for an admirer who's running along behind him" {
   var party = Party(:vicarage, 1), offers = 0
   for guest in 1..4 { arrange(edit party, guest, :guest(guest - 1)) }
   arrange(edit party, 0, :waiter)
-  while party.ending is none {
-    was_walking = party.rounds.guest_at_tray() is none
-    party.step()
+  var was_walking = true
+  while goes_on(edit party) {
     if was_walking and party.rounds.guest_at_tray() == 0 { offers += 1 }
+    was_walking = party.rounds.guest_at_tray() is none
   }
 
   expect offers >= 6
@@ -102,8 +99,7 @@ test "he stops for an admirer who's running along behind him" {
 test "nobody has to wait half a minute for a good moment that's long enough to take" {
   set_time_limit(2m)
   var party = Party(each(Ball.all), each(0..12)), good_steps = 0
-  while party.ending is none {
-    party.step()
+  while goes_on(edit party) {
     good_steps = if party.is_good_moment() { good_steps + 1 } else { 0 }
     if good_steps == 18 { _ = party.splash() }
     expect party.seconds - (party.splashes.last()?.seconds else 0.0) < 30.0

@@ -1,0 +1,10 @@
+import ./party { goes_on }
+
+test "the demonstration courts the coat rack, and then closes the ring" {
+  var party = Party(ball, each(0..5))
+  while goes_on(edit party) {
+    if wants_splash(party) { _ = party.splash() }
+  }
+
+  expect party.splashes[2].thing == :prop(:coat_rack) and party.hearts.is_one_ring()
+}
