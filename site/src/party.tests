@@ -32,6 +32,15 @@ pub fn goes_on(edit party: Party) -> Bool {
   true
 }
 
+// The claims on measuring say nothing of a place outside the room, or a facing that's absurd.
+pub fn expect_all_in_the_room(floor: Floor) {
+  for person in floor.guests + [floor.waiter] {
+    expect person.position.length() < floor_radius and person.facing.abs() < 10_000.0
+  }
+
+  for prop, place in floor.props { expect place.length() + prop.radius < floor_radius }
+}
+
 fn close_ring(edit party: Party) {
   for guest in 0..4 { arrange(edit party, guest, :guest((guest + 1) % 4)) }
 }
@@ -75,7 +84,6 @@ test "the night ends at dawn" {
   expect party.splash() is none
 }
 
-// The claims on sight would say little about a guest whose place or facing wasn't a number.
 test "however the potion is spilled, everyone stays in the room" (
   ball: Ball,
   seed: u8,
@@ -84,10 +92,12 @@ test "however the potion is spilled, everyone stays in the room" (
   set_time_limit(2m)
   var party = Party(ball, seed)
   for steps in pauses {
-    for _ in 0..Int(steps) { party.step() }
-    _ = party.splash()
-    for person in party.floor.guests + [party.floor.waiter] {
-      expect person.position.length() < floor_radius and person.facing.is_finite()
+    for _ in 0..Int(steps) {
+      party.step()
+      expect_all_in_the_room(party.floor)
     }
+
+    _ = party.splash()
+    expect_all_in_the_room(party.floor)
   }
 }

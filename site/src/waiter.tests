@@ -1,6 +1,6 @@
 import random
 import ./matchmaking { splashes_needed }
-import ./party { Ending, Party, arrange, goes_on, let_pass }
+import ./party { Ending, Party, arrange, expect_all_in_the_room, goes_on, let_pass }
 import ./season { Ball }
 import ./things { Thing }
 import ./vector { turn_toward }
@@ -102,6 +102,7 @@ test "nobody has to wait half a minute for a good moment that's long enough to t
   while goes_on(edit party) {
     good_steps = if party.is_good_moment() { good_steps + 1 } else { 0 }
     if good_steps == 18 { _ = party.splash() }
+    expect_all_in_the_room(party.floor)
     expect party.seconds - (party.splashes.last()?.seconds else 0.0) < 30.0
   }
 }
