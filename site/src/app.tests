@@ -149,6 +149,30 @@ test "the column can be copied" {
   expect lines[5..] == tab.texts(css(".notices li"))
 }
 
+test "the largest ball's paper has a notice for all twelve, with each thing that they fell for" {
+  set_time_limit(2m)
+  tab = open_tab("/?seed=1")
+  tab.set_frame_rate(10)
+  tab.click(css(".ball", showing: "The Royal Ball"))
+  var splashes = List<(Text, Text)>()
+  for _ in 0..18 {
+    wait(500ms)
+    splashes.push((text_of(tab, "#nearest"), text_of(tab, "#seen").lower_ascii()))
+    tab.press("space")
+  }
+
+  wait(4s)
+  (names, stories) = (tab.texts(css(".notices b")), tab.texts(css(".notices li")))
+  expect names.size == 12 and names.sorted() == tab.texts(css(".dance-card b")).sorted()
+  for i, name in names {
+    seen = splashes.filter(((guest, _)) => guest == name).map(((_, thing)) => thing)
+    expect seen.all(thing => stories[i].lower_ascii().contains(thing))
+    expect seen.is_empty() == stories[i].contains("went home unattached")
+  }
+
+  expect stories.any(story => story.contains("Earlier in the evening"))
+}
+
 fn ratings(tab: BrowserTab) -> List<Text> {
   List.filled_by(
     5,

@@ -1,5 +1,5 @@
 // The facts for the morning's society column. gossip.stet puts them into words.
-import ./party { Party }
+import ./party { Party, history }
 import ./things { Thing }
 
 // `attachments` has all that a guest fell for, in order, and `crush` is what they adore in the end.
@@ -22,6 +22,12 @@ pub fn notices(party: Party) -> List<Notice> {
     every splash in party.splashes {
       splash.guest != notice.guest or notice.attachments.has(splash.thing)
     }
+  }
+
+  // Nothing is made up or out of order, and the last attachment is the one that stands.
+  claim every notice in result {
+    notice.attachments == history(party.splashes, notice.guest)
+      and notice.attachments.last() == notice.crush
   }
 
   order = telling_order(party)

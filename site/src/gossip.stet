@@ -71,10 +71,27 @@ pub fn story(party: Party, notice: Notice) -> Text {
   "{latest} Earlier in the evening it had been {earlier.join(", and then ")}."
 }
 
+// Lists, in order, each attachment that gave way to a different one.
+spec fn changes_of_heart(attachments: [Thing]) -> [Thing] {
+  latest = attachments.last() else return []
+  before = attachments[..attachments.size - 1]
+  changes_of_heart(before)
+    + if before.last() is some(previous) and previous != latest { [previous] } else { [] }
+}
+
 // A second helping of the same attachment isn't a change of heart.
 fn given_up(attachments: [Thing]) -> List<Thing> {
+  claim result == changes_of_heart(attachments)
+  claim every thing in attachments { result.has(thing) or attachments.last() == thing }
+  claim every thing in result { attachments.has(thing) }
+
   var earlier = List<Thing>()
   for i in 1..attachments.size {
+    invariant earlier == changes_of_heart(attachments[..min(i, attachments.size)])
+    invariant every thing in attachments[..min(i, attachments.size)] {
+      earlier.has(thing) or attachments[i - 1] == thing
+    }
+
     if attachments[i - 1] != attachments[i] { earlier.push(attachments[i - 1]) }
   }
 

@@ -38,6 +38,46 @@ test "falling for the same thing twice running is told once" {
     == "thinks that Mr. Dactyl would make a splendid fourth. Earlier in the evening it had been the waiter."
 }
 
+test "a guest who gets all eighteen drops has every change of heart told, in order" {
+  var party = Party(:royal, 1), names = List<Text>()
+  things = Prop.all.map(prop => Thing.prop(prop)) + List.filled_by(10, i => Thing.guest(i))
+  for thing in things {
+    arrange(edit party, 11, thing)
+    names.push(name_of(party, thing))
+  }
+
+  expect clipping(party)
+    .lines()[5]
+    .ends_with("{names[17]}. Earlier in the evening it had been {names[..17].join(", and then ")}.")
+}
+
+// With so few to choose from, a guest often stays with an attachment, or goes back to an old one.
+type Suitor = Int where 0 <= it <= 2
+type Choice = Int where 0 <= it <= 3
+type Night = List<(Suitor, Choice)> where it.size <= 18
+
+test "each story tells just what happened to that guest" (night: Night) {
+  var party = Party(:royal, 1), told = List.filled(12, List<Text>())
+  for (guest, choice) in night {
+    thing = [rack, Thing.waiter, Thing.wallpaper, Thing.guest((guest + 1) % 3)][choice]
+    arrange(edit party, guest, thing)
+    name = name_of(party, thing)
+    if told[guest].last() != name { told[guest].push(name) }
+  }
+
+  for notice in column.notices(party) {
+    text = story(party, notice)
+    (present, past) = text.cut_text(" Earlier in the evening it had been ")
+    var names = copy told[notice.guest]
+    expect present.contains(names.pop() else "went home unattached")
+    if names.is_empty() {
+      expect past is none
+    } else {
+      expect past == "{names.join(", and then ")}."
+    }
+  }
+}
+
 test "the headline goes to the biggest story" {
   expect headline(at_dawn([])) == "Nothing whatever happens at ball"
   expect headline(at_dawn([(0, :guest(1))])) == "Much pursuit, no ring"

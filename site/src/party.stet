@@ -32,6 +32,15 @@ pub type Party {
   claim (@ending == Ending.ring_closed) == @hearts.is_one_ring()
   // Nobody pours more potion than there is.
   claim @splashes.size <= @ball.drops and (@splashes.size < @ball.drops or @ending is not none)
+  // Every splash landed on a guest, and what each guest adores is what their last splash showed
+  // them.
+  claim every splash in @splashes { 0 <= splash.guest < @hearts.crushes.size }
+  claim every guest, crush in @hearts.crushes { crush == history(@splashes, guest).last() }
+
+// Lists all that a guest has fallen for, from first to last.
+pub spec fn history(splashes: [Splash], guest: Int) -> [Thing] {
+  splashes.filter(splash => splash.guest == guest).map(splash => splash.thing)
+}
 
 pub fn Party.new(ball: Ball, seed: Int) -> Party {
   var rng = random.new(seed)
