@@ -23,16 +23,54 @@ pub fn splashes_needed(hearts: Hearts) -> Int {
   needed
 }
 
+// Gives the hearts as they'd be if one guest fell for another.
+fn with_match(hearts: Hearts, guest: Int, other: Int) -> Hearts {
+  require 0 <= guest < hearts.crushes.size, 0 <= other < hearts.crushes.size, other != guest
+
+  var trial = copy hearts
+  trial.fall_for(guest, :guest(other))
+  trial
+}
+
+pub spec fn would_help(hearts: Hearts, guest: Int, other: Int) -> Bool {
+  0 <= guest < hearts.crushes.size
+    and 0 <= other < hearts.crushes.size
+    and other != guest
+    and splashes_needed(with_match(hearts, guest, other)) < splashes_needed(hearts)
+}
+
+// The advice names every match that would help, and no other.
+pub spec fn is_advice_for(matches: [List<Int>], hearts: Hearts) -> Bool {
+  matches.size == hearts.crushes.size and every guest, others in matches {
+    every other: Int { others.has(other) == would_help(hearts, guest, other) }
+  }
+}
+
 // Lists, for each guest, those whom they could fall for to bring the ring a splash closer.
 pub fn good_matches(hearts: Hearts) -> List<List<Int>> {
+  claim is_advice_for(result, hearts)
+
   needed = splashes_needed(hearts)
   var matches = List.filled(hearts.crushes.size, List<Int>())
   for guest in 0..hearts.crushes.size {
+    invariant matches.size == hearts.crushes.size
+    invariant every who, others in matches {
+      every whom: Int {
+        others.has(whom) == (who < guest and would_help(hearts, who, whom))
+      }
+    }
+
     for other in 0..hearts.crushes.size {
+      invariant matches.size == hearts.crushes.size
+      invariant every who, others in matches {
+        every whom: Int {
+          others.has(whom)
+            == ((who < guest or (who == guest and whom < other)) and would_help(hearts, who, whom))
+        }
+      }
+
       if other == guest { continue }
-      var trial = copy hearts
-      trial.fall_for(guest, :guest(other))
-      if splashes_needed(trial) < needed { matches[guest].push(other) }
+      if splashes_needed(with_match(hearts, guest, other)) < needed { matches[guest].push(other) }
     }
   }
 

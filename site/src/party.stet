@@ -36,6 +36,8 @@ pub type Party {
   // them.
   claim every splash in @splashes { 0 <= splash.guest < @hearts.crushes.size }
   claim every guest, crush in @hearts.crushes { crush == history(@splashes, guest).last() }
+  // The hints are never out of date.
+  claim matchmaking.is_advice_for(@good_matches, @hearts)
 
 // Lists all that a guest has fallen for, from first to last.
 pub spec fn history(splashes: [Splash], guest: Int) -> [Thing] {
@@ -78,6 +80,12 @@ pub fn Party.seconds_left(self) -> F64 {
 // Says whether the guest at the tray is looking at a good match. A splash in passing may do as
 // well, but the chance is gone too soon to be worth pointing out.
 pub fn Party.is_good_moment(self) -> Bool {
+  spec nearest = @floor.nearest_guest()
+  claim result
+    == (@rounds.guest_at_tray() == nearest
+      and @floor.first_in_sight(nearest) is :guest(other)
+      and matchmaking.would_help(@hearts, nearest, other))
+
   guest = @floor.nearest_guest()
   if @rounds.guest_at_tray() != guest { return false }
   @floor.first_in_sight(guest) is :guest(other) and @good_matches[guest].has(other)
@@ -107,6 +115,9 @@ pub fn Party.splash(edit self) -> Splash? {
   }
 
   claim if result is some(splash) { identical(@splashes, old @splashes + [splash]) }
+  claim if result is not none and old @is_good_moment() {
+    matchmaking.splashes_needed(@hearts) < matchmaking.splashes_needed(old @hearts)
+  }
 
   if @ending is not none { return none }
   guest = @floor.nearest_guest()

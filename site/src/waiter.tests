@@ -1,5 +1,5 @@
 import random
-import ./matchmaking { splashes_needed }
+import ./matchmaking { search_for_ring }
 import ./party { Ending, Party, arrange, expect_all_in_the_room, goes_on, let_pass }
 import ./season { Ball }
 import ./things { Thing }
@@ -71,15 +71,15 @@ test "he comes back for a guest who's been left courting something" {
 }
 
 test "a splash at a good moment always brings the ring one splash closer" {
-  var party = Party(:regimental, each(0..4))
+  var party = Party(each(Ball.all), each(0..4))
   while goes_on(edit party) {
     // Some wild splashes make rivals and small loops to untangle.
     is_good = party.is_good_moment()
     is_wild = party.splashes.size < 4 and party.seconds > F64(party.splashes.size)
     if not is_good and not is_wild { continue }
-    needed = splashes_needed(party.hearts)
+    needed = search_for_ring(party.hearts.crushes)
     _ = party.splash()
-    if is_good { expect splashes_needed(party.hearts) == needed - 1 }
+    if is_good { expect search_for_ring(party.hearts.crushes) == needed - 1 }
   }
 }
 
