@@ -80,6 +80,7 @@ pub fn Hearts.chain_from(self, start: Int) -> List<Int> {
 pub fn Hearts.loop_through(self, guest: Int) -> List<Int> {
   require 0 <= guest < @crushes.size
   claim result.is_empty() or (@is_loop(result) and @size_tells_all(result))
+  claim result.is_empty() or result[0] == guest
 
   chain = @chain_from(guest)
   if @sweetheart(chain[chain.size - 1]) == guest { chain } else { [] }

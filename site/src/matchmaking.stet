@@ -79,6 +79,11 @@ pub fn good_matches(hearts: Hearts) -> List<List<Int>> {
 
 // Counts the guests in the longest line of admirers. One guest alone isn't a line.
 pub fn longest_chain(hearts: Hearts) -> Int {
+  claim result != 1
+  claim every guest in 0..hearts.crushes.size { hearts.chain_from(guest).size <= max(result, 1) }
+  claim result == 0
+    or any guest in 0..hearts.crushes.size { hearts.chain_from(guest).size == result }
+
   var longest = 0
   for guest in 0..hearts.crushes.size {
     if hearts.sweetheart(guest) is not none {

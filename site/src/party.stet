@@ -28,10 +28,15 @@ pub type Party {
   rng: Rng,
 }
   claim @floor.guests.size == @hearts.crushes.size > 0
+  claim @hearts.crushes.size == @ball.guest_count
   // The night is won when every guest is in one ring, and only then.
   claim (@ending == Ending.ring_closed) == @hearts.is_one_ring()
   // Nobody pours more potion than there is.
   claim @splashes.size <= @ball.drops and (@splashes.size < @ball.drops or @ending is not none)
+  // Otherwise the night lasts until the potion or the time has run out, and no longer.
+  claim if @ending == Ending.potion_spent { @splashes.size == @ball.drops }
+  claim if @ending == Ending.dawn { @seconds >= @ball.seconds }
+  claim if @ending is none { @seconds < @ball.seconds }
   // Every splash landed on a guest, and what each guest adores is what their last splash showed
   // them.
   claim every splash in @splashes { 0 <= splash.guest < @hearts.crushes.size }
@@ -45,6 +50,9 @@ pub spec fn history(splashes: [Splash], guest: Int) -> [Thing] {
 }
 
 pub fn Party.new(ball: Ball, seed: Int) -> Party {
+  claim result.ball == ball and result.seconds == 0.0
+  claim result.splashes.is_empty() and result.ending is none
+
   var rng = random.new(seed)
   guests = List.filled_by(ball.guest_count, guest => arrival(guest, ball.guest_count))
   at_the_door = Person { position: Vector { y: 232.0 }, facing: pi }
@@ -95,7 +103,7 @@ pub fn Party.is_good_moment(self) -> Bool {
 pub fn Party.splash(edit self) -> Splash? {
   claim (result is none) == (old @ending is not none)
   claim if result is none { identical(self, old self) }
-  claim identical(@floor, old @floor)
+  claim identical(@floor, old @floor) and @ball == old @ball and identical(@seconds, old @seconds)
   claim if result is some(splash) {
     0 <= splash.guest < @floor.guests.size
       and (not any guest in 0..@floor.guests.size {
@@ -135,6 +143,7 @@ pub fn Party.splash(edit self) -> Splash? {
 pub fn Party.step(edit self) {
   claim identical(@hearts, old @hearts) and identical(@splashes, old @splashes)
   claim if old @ending is not none { @ending == old @ending }
+  claim @ball == old @ball and identical(@seconds, old @seconds + step_seconds)
 
   @seconds += step_seconds
   footwork.move_cat(edit @floor, @seconds)
@@ -146,7 +155,10 @@ pub fn Party.step(edit self) {
 
 // A closed ring earns one heart, or two with no more than two drops wasted, or three with none.
 pub fn Party.rating(self) -> Rating {
+  spec wasted = @splashes.size - @hearts.crushes.size
   claim (result > 0) == @hearts.is_one_ring()
+  claim (result > 1) == (@hearts.is_one_ring() and 0 <= wasted <= 2)
+  claim (result > 2) == (@hearts.is_one_ring() and wasted == 0)
 
   if @ending != Ending.ring_closed { return 0 }
   match @splashes.size - @ball.guest_count {
