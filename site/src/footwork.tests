@@ -43,6 +43,41 @@ test "a smitten guest keeps up with whatever they adore" {
   }
 }
 
+fn turn_between(from: F64, to: F64) -> F64 { (to - from + pi).floor_mod(tau) - pi }
+
+test "everyone in a line of twelve follows the one that they adore, and looks at them" {
+  var party = Party(:royal, each(0..3))
+  head = each(0, 11)
+  line = List.filled_by(12, place => (head - place).abs())
+  for place in 1..12 { arrange(edit party, line[place], :guest(line[place - 1])) }
+  var floor = copy party.floor
+  mingle(edit floor, party.hearts, 0, 15)
+  for second in 15..30 {
+    mingle(edit floor, party.hearts, second, second + 1)
+    for place in 1..12 {
+      admirer = floor.guests[line[place]]
+      ahead = floor.guests[line[place - 1]].position - admirer.position
+      expect ahead.length() < 120.0
+      expect turn_between(admirer.facing, ahead.angle()).abs() < 0.3
+    }
+  }
+}
+
+test "a loop that's smaller than the party dances too, round its own middle" {
+  size = each(2, 3, 5)
+  var party = Party(:regimental, 1)
+  for guest in 0..size { arrange(edit party, guest, :guest((guest + 1) % size)) }
+  var floor = copy party.floor, turned = 0.0
+  mingle(edit floor, party.hearts, 0, 10)
+  for second in 10..20 {
+    before = (floor.guests[1].position - floor.guests[0].position).angle()
+    mingle(edit floor, party.hearts, second, second + 1)
+    turned += turn_between(before, (floor.guests[1].position - floor.guests[0].position).angle())
+  }
+
+  expect turned > tau
+}
+
 test "a guest who adores the wallpaper goes to it" {
   var party = Party(:vicarage, 1)
   arrange(edit party, 0, :wallpaper)
