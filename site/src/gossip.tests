@@ -88,6 +88,34 @@ test "the headline goes to the biggest story" {
     == "Ring of two snubs the other two"
 }
 
+test "the headline counts a whole queue, which wins a tie with the ring" {
+  var party = Party(:royal, 1)
+  arrange(edit party, 0, :guest(1))
+  arrange(edit party, 1, :guest(0))
+  arrange(edit party, 11, rack)
+  expect headline(party) == "Ring of two snubs the other ten"
+  arrange(edit party, 10, :guest(11))
+  expect headline(party) == "Two found courting the coat rack"
+  for guest in 1..10 { arrange(edit party, guest, :guest(guest + 1)) }
+  expect headline(party) == "Twelve found courting the coat rack"
+}
+
+test "only a couple's feelings are reported as mutual" {
+  party = at_dawn([(0, :guest(1)), (1, :guest(0)), (2, :guest(0))])
+  expect column.notices(party).map(notice => story(party, notice)) == [
+    "adores Lady Marzipan, and the feeling is shockingly mutual.",
+    "adores the Widow Thrice, and the feeling is shockingly mutual.",
+    "is up all night seeking a rhyme for the Widow Thrice.",
+    "went home unattached, and looked very well on it.",
+  ]
+}
+
+test "no two things have the same name, so the column can't confuse them" {
+  party = Party(:royal, 1)
+  things = party.floor.things() + [Thing.wallpaper]
+  expect Set.of(things.map(thing => name_of(party, thing))).size == 22
+}
+
 test "a guest who trails after the ring isn't reported as being in it" {
   party = at_dawn([(0, :guest(1)), (1, :guest(2)), (2, :guest(3)), (3, :guest(1))])
   expect headline(party) == "Ring of three snubs the other guest"

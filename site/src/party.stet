@@ -77,7 +77,11 @@ fn arrival(guest: Int, guest_count: Int) -> Person {
   }
 }
 
-pub fn Party.drops_left(self) -> Int { @ball.drops - @splashes.size }
+pub fn Party.drops_left(self) -> Int {
+  claim result >= 0 and result + @splashes.size == @ball.drops
+
+  @ball.drops - @splashes.size
+}
 
 // The clock stops at the splash that ends the night, though the dancing goes on.
 pub fn Party.seconds_left(self) -> F64 {

@@ -80,7 +80,7 @@ test "the night ends at dawn" {
   let_pass(edit party, 89)
   expect party.ending is none
   let_pass(edit party, 2)
-  expect party.ending == Ending.dawn
+  expect party.ending == Ending.dawn and party.seconds_left() == 0.0
   expect party.splash() is none
 }
 

@@ -45,3 +45,14 @@ pub fn Ball.props(self) -> Map<Prop, Vector> {
 // Every ball has potion enough to close its ring, and a coat rack.
 claim every ball: Ball { 2 <= ball.guest_count <= ball.drops }
 expect Ball.all.all(ball => ball.props().has(:coat_rack))
+
+// Each has six drops to spare, and leads on to the next, where the glances are shorter.
+claim every ball: Ball { ball.drops == ball.guest_count + 6 }
+
+claim every ball: Ball {
+  if ball.next() is some(next) {
+    next.guest_count == ball.guest_count + 2 and next.glance < ball.glance
+  } else {
+    ball.guest_count == 12
+  }
+}
