@@ -189,6 +189,17 @@ test "a win is remembered, even by someone who leaves before the paper comes" {
   expect tab.count(css(".ball .earned")) == 3 and tab.is_visible("Play The Rose Soirée")
 }
 
+test "a win at a later ball is remembered under that ball" {
+  set_time_limit(2m)
+  tab = open_tab("/?seed=1")
+  tab.set_frame_rate(10)
+  tab.click(css(".ball", showing: "The Rose Soirée"))
+  wait(500ms)
+  for _ in 0..6 { make_a_match(tab) }
+  tab.reload()
+  expect ratings(tab) == [0, 3, 0, 0, 0].map(hearts => "{hearts} of 3 hearts")
+}
+
 test "a wasted drop costs a heart, but a better night isn't forgotten" {
   set_time_limit(2m)
   tab = start_ball()

@@ -2,7 +2,9 @@
 import test_tabs { BrowserTab, TestColor, css, open_tab, wait }
 import ./art/camera { Camera }
 import ./party { Party }
+import ./things { Thing }
 import ./vector { Vector }
+import ./words { capitalized, name_of }
 
 with test_tabs
 
@@ -33,7 +35,14 @@ fn Twins.wait_for(edit self, description: Str, is_wanted: fn(Party) -> Bool) {
   panic("half a minute went by without {description}")
 }
 
+// The words beside the button have to agree with the twin, whose rules are the proved ones.
 fn Twins.splash(edit self) {
+  guest = @party.floor.nearest_guest()
+  names = [Thing.guest(guest), @party.floor.first_in_sight(guest)].map(
+    thing => capitalized(name_of(@party, thing))
+  )
+  expect @tab.texts(css("#nearest, #seen")) == names
+  expect @tab.is_visible("Sees a good match") == @party.is_good_moment()
   @tab.press("space")
   _ = @party.splash()
 }
@@ -55,6 +64,25 @@ fn Twins.wait_for_bare_ribbons(edit self) {
 
 fn Twins.ribbon_color(self, from: Vector, to: Vector) -> Text {
   hex(@color_at((from + to) / 2.0, height: 18.0))
+}
+
+// The dancers hide some of the ribbons, so each is read as the dance turns it into view.
+fn Twins.expect_ribbons(edit self, guests: [Int], color: Str) {
+  var unread = Set.of(guests)
+  for _ in 0..20 { @next_frame() }
+  for _ in 0..15 {
+    if unread.is_empty() { break }
+    @wait_for_bare_ribbons()
+    for guest in copy unread {
+      beloved = @party.hearts.sweetheart(guest) else panic("a match has come undone")
+      (from, to) = (@place(guest), @place(beloved))
+      if is_covered(@party, (from + to) / 2.0, 35.0) { continue }
+      expect @ribbon_color(from, to) == color
+      _ = unread.swap_remove(guest)
+    }
+  }
+
+  expect unread.is_empty()
 }
 
 fn hex(color: TestColor) -> Text { "#{color.r.hex(2)}{color.g.hex(2)}{color.b.hex(2)}" }
@@ -126,22 +154,24 @@ test "a chain's ribbons are pink, and turn gold when it closes" {
     }
   }
 
-  // The dancers hide some of the ribbons, so each is read as the ring turns it into view.
-  var unread = Set.of([0, 1, 2, 3])
-  for _ in 0..20 { twins.next_frame() }
-  for _ in 0..15 {
-    if unread.is_empty() { break }
-    twins.wait_for_bare_ribbons()
-    for guest in copy unread {
-      beloved = twins.party.hearts.sweetheart(guest) else panic("the ring is broken")
-      (from, to) = (twins.place(guest), twins.place(beloved))
-      if is_covered(twins.party, (from + to) / 2.0, 35.0) { continue }
-      expect twins.ribbon_color(from, to) == "#f2c14e"
-      _ = unread.swap_remove(guest)
-    }
+  twins.expect_ribbons([0, 1, 2, 3], "#f2c14e")
+}
+
+// A couple dance so close that they hide their own ribbons, so those can't be read.
+test "the ribbon of a guest who trails after the ring stays pink" {
+  set_time_limit(2m)
+  var twins = open_twins()
+  for (guest, other) in [(0, 2), (2, 0), (1, 2)] {
+    twins.wait_for(
+      "the next match",
+      party => party.floor.nearest_guest() == guest
+        and party.floor.first_in_sight(guest) == :guest(other),
+    )
+    twins.splash()
   }
 
-  expect unread.is_empty()
+  expect twins.party.hearts.ring() == [0, 2]
+  twins.expect_ribbons([1], "#ff5d9e")
 }
 
 test "the good match that's in sight has a gold heart overhead" {
