@@ -1,16 +1,19 @@
 // Builds hearts from a letter for each guest: a digit adores that guest, "r" adores the coat rack,
 // and "-" adores nothing.
 pub fn hearts_of(plan: Str) -> Hearts {
-  var crushes = List<Thing?>()
-  for letter in plan.bytes {
-    crushes.push(match letter {
-      '-' => none
-      'r' => Thing.prop(:coat_rack)
-      else => Thing.guest(letter.to_digit(10) else panic("{plan} isn't a plan"))
-    })
+  var hearts = Hearts(plan.size)
+  for guest, letter in plan.bytes {
+    if letter == '-' { continue }
+    if letter == 'r' {
+      hearts.fall_for(guest, :prop(:coat_rack))
+    } else if letter.to_digit(10) is some(other) and other != guest and other < plan.size {
+      hearts.fall_for(guest, :guest(other))
+    } else {
+      panic("{plan} isn't a plan")
+    }
   }
 
-  Hearts { crushes }
+  hearts
 }
 
 test "a chain isn't a ring until it closes" {
