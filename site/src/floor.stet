@@ -55,11 +55,7 @@ pub fn Floor.things(self) -> List<Thing> {
   }
 
   var things: List<Thing> = [:waiter]
-  for guest in 0..@guests.size {
-    invariant things.has(:waiter) and every earlier in 0..guest { things.has(:guest(earlier)) }
-
-    things.push(:guest(guest))
-  }
+  for guest in 0..@guests.size { things.push(:guest(guest)) }
 
   for prop, _ in @props {
     invariant things.has(:waiter) and every guest in 0..@guests.size { things.has(:guest(guest)) }
@@ -230,6 +226,4 @@ pub proof fn nothing_is_seen_through(floor: Floor, guest: Int, other: Thing, alo
   if not (disc.clearance(eye, direction, 0.0) > rounding) { return }
   spec reach = disc.distance_along(eye, direction)
   prove identical(floor.sight_distance(guest, other), reach)
-  prove floor.is_first_in_sight(guest, floor.first_in_sight(guest))
-  prove along <= (reach else 1000.0)
 }

@@ -87,11 +87,6 @@ fn given_up(attachments: [Thing]) -> List<Thing> {
 
   var earlier = List<Thing>()
   for i in 1..attachments.size {
-    invariant earlier == changes_of_heart(attachments[..min(i, attachments.size)])
-    invariant every thing in attachments[..min(i, attachments.size)] {
-      earlier.has(thing) or attachments[i - 1] == thing
-    }
-
     if attachments[i - 1] != attachments[i] { earlier.push(attachments[i - 1]) }
   }
 

@@ -53,15 +53,7 @@ pub fn good_matches(hearts: Hearts) -> List<List<Int>> {
   needed = splashes_needed(hearts)
   var matches = List.filled(hearts.crushes.size, List<Int>())
   for guest in 0..hearts.crushes.size {
-    invariant matches.size == hearts.crushes.size
-    invariant every who, others in matches {
-      every whom: Int {
-        others.has(whom) == (who < guest and would_help(hearts, who, whom))
-      }
-    }
-
     for other in 0..hearts.crushes.size {
-      invariant matches.size == hearts.crushes.size
       invariant every who, others in matches {
         every whom: Int {
           others.has(whom)

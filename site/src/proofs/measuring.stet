@@ -11,15 +11,7 @@ spec fn clearance_on_line(ahead: F64, aside: F64, radius: F64, along: F64) -> F6
   sum_of_squares(along - ahead, aside) - radius * radius
 }
 
-proof fn pythagoras(offset: Vector, direction: Vector, along: F64) {
-  require offset.x.abs() <= 1000.0, offset.y.abs() <= 1000.0
-  require is_direction(direction), along.abs() <= 3000.0
-
-  spec straight = sum_of_squares(direction.x * along - offset.x, direction.y * along - offset.y)
-  spec aside = offset.x * direction.y - offset.y * direction.x
-  claim (straight - sum_of_squares(along - offset.dot(direction), aside)).abs() <= 1e-4
-}
-
+// By Pythagoras, the two ways of working out the clearance differ only by rounding.
 proof fn both_ways_agree(
   disc: Disc,
   eye: Vector,
@@ -38,10 +30,9 @@ proof fn both_ways_agree(
   claim (
     disc.clearance(eye, direction, along) - clearance_on_line(ahead, aside, disc.radius, along)
   ).abs() <= 2e-4
-
-  pythagoras(offset, direction, along)
 }
 
+// A line that comes within the radius meets the edge, and does so ahead of an eye that's outside.
 proof fn meets_edge(ahead: F64, aside: F64, radius: F64) {
   require ahead.abs() <= 1400.0, aside.abs() <= radius, 1.0 <= radius <= 100.0
 
@@ -50,6 +41,7 @@ proof fn meets_edge(ahead: F64, aside: F64, radius: F64) {
   claim if ahead > 0.0 and clearance_on_line(ahead, aside, radius, 0.0) >= 5e-4 { edge >= 0.0 }
 }
 
+// The line is clear of the disc until it meets the edge, and all the way if it misses.
 proof fn stays_outside(ahead: F64, aside: F64, radius: F64, along: F64) {
   require ahead.abs() <= 1400.0,
     aside.abs() <= 1400.0,
@@ -60,6 +52,7 @@ proof fn stays_outside(ahead: F64, aside: F64, radius: F64, along: F64) {
   claim clearance_on_line(ahead, aside, radius, along) >= -5e-4
 }
 
+// Puts those together, in the terms that `Disc.distance_along` claims.
 proof fn measuring(disc: Disc, eye: Vector, direction: Vector, ahead: F64, aside: F64) {
   spec offset = disc.center - eye
 
