@@ -29,33 +29,53 @@ time.
 
 These are proved, for every call that returns:
 
-- **Each guest adores at most one thing,** and never themself. A splash replaces that guest's
-  attachment and nobody else's, and the passing of time changes none.
-- **A splash lands on the nearest guest.** No other is closer to the waiter. Measuring one guest's
-  distance is only tested.
+- **Each guest adores at most one thing,** and never themself. It's what they saw at their last
+  splash. A splash replaces that guest's attachment and nobody else's, and the passing of time
+  changes none.
+- **A splash lands on the nearest guest.** No other is closer to the waiter in a straight line.
 - **The choice is the nearest thing in their line of sight,** out of all the guests, the props and
-  the waiter. It's the wallpaper only when that line meets nothing. Measuring how far the line runs
-  to one thing is only tested.
+  the waiter, each a disc of its own size. The line ends on that thing's edge, and passes through
+  nothing on the way. It's the wallpaper only when the line meets nothing.
 - **Only guests in a closed loop count toward the ring,** and no closed loop is larger than the ring.
   The night is won exactly when the whole party is in it.
-- No more drops are poured than the glass holds, and none after the night has ended.
-- The column has one notice for each guest, which holds their last attachment and every earlier one.
-  Putting that into words is only tested.
-- Recording a night never lowers the best rating of any ball.
+- Otherwise the night ends when the last drop is poured or the time is up, and no sooner. No more
+  drops are poured than the glass holds, and none after the night has ended.
+- **The column has one notice for each guest,** which holds just what they fell for, in order, and
+  ends with what they adore. The list of those that they gave up leaves out only repeats in a row.
+- A good moment is one when the guest at the tray is the nearest, and sees a guest who would lower
+  the count of splashes needed. A splash then does lower it.
+- A night earns the hearts that are described above, and recording it never lowers the best rating
+  of any ball.
 
-These are only tested:
+The proofs stop here:
 
-- Guests follow what they adore, loops dance, and everyone stays in the room.
-- A splash on a gold gaze brings the ring one splash closer. The count of splashes needed is compared
-  with a plain search, for parties of four.
+- Those on measuring allow for rounding, and are about things that are in the room. They take it that
+  a sine and a cosine give the way a guest faces. They say little of a thing that the guest is
+  standing on top of. All three are tested.
+- That the count of splashes needed is the true fewest is only tested. It's compared with a search
+  for every party of up to six, and for drawn parties of up to twelve. So "a splash on a gold gaze
+  brings the ring one splash closer" rests on those tests.
+- Putting a notice into words is only tested, with drawn nights of up to eighteen drops. So are the
+  headline and the order of the notices.
+- No proof covers the page: what it draws, and that a press or a win reaches the rules.
+
+These are only tested too:
+
+- Sight agrees with walking forward until you touch something, in drawn rooms. Each thing's width is
+  checked from the far wall.
+- Guests follow and face what they adore, loops dance, and everyone stays in the room.
 - A simulated player with a person's reactions can win each ball, on the seeds that were tried.
 - The keys, taps, pause, scores, dance card, paper and saved hearts, in page tests. Others read the
   guests, the gaze and the ribbons back from the canvas.
 
+It's checked as the game runs, and not proved, that what a guest adores is still in the room, and
+that a saved rating is from 0 to 3.
+
 ## Where the brief was silent
 
 - A guest sees along a thin line, and each thing blocks it as a disc on the floor. The nearest is the
-  one whose edge the line meets first.
+  one whose edge the line meets first. A guest who's on top of something sees it only if its middle
+  is ahead of them.
 - Two guests who adore each other are a closed loop. If there are several loops, the largest is the
   ring.
 - A smitten guest breaks off for a moment to sniff the tray or to make way for someone who is, and
@@ -68,7 +88,7 @@ It's all in site/src.
 
 | Part | Files |
 |-|-|
-| The rules, with their claims | hearts, floor, party, column, diary |
+| The rules, with their claims | hearts, floor, party, column, diary, and the lemmas in proofs/ |
 | Movement and advice | footwork, waiter, offer, matchmaking, demo |
 | People, places and words | cast, things, season, gossip, words |
 | The page's state and views | game, app, invitation, ballroom, hud, interval, paper |
