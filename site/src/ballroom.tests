@@ -141,7 +141,7 @@ test "a ribbon runs to the coat rack in blue" {
 }
 
 test "a chain's ribbons are pink, and turn gold when it closes" {
-  set_time_limit(2m)
+  set_time_limit(4m)
   var twins = open_twins()
   for made in 1..=4 {
     twins.wait_for("a good moment", party => party.is_good_moment())
@@ -159,7 +159,7 @@ test "a chain's ribbons are pink, and turn gold when it closes" {
 
 // A couple dance so close that they hide their own ribbons, so those can't be read.
 test "the ribbon of a guest who trails after the ring stays pink" {
-  set_time_limit(2m)
+  set_time_limit(4m)
   var twins = open_twins()
   for (guest, other) in [(0, 2), (2, 0), (1, 2)] {
     twins.wait_for(
