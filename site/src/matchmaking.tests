@@ -77,6 +77,8 @@ pub fn search_for_ring(crushes: [Thing?]) -> Int {
 
 // A guest who's paired with themself adores the coat rack, or nothing.
 fn paired_with(partners: [Int]) -> Hearts {
+  require partners.all(other => 0 <= other < partners.size)
+
   var hearts = Hearts(partners.size)
   for guest, other in partners {
     if other != guest {
