@@ -277,13 +277,18 @@ test "the sound can be turned off, and stays off" {
   expect tab.is_visible("Turn sound on")
 }
 
-test "on a phone, the scores and the button are both in view, and a tap pours one drop" {
-  (width, height) = each((360, 640), (800, 380))
+fn open_on_phone(width: Int, height: Int) -> BrowserTab {
   tab = open_blank_tab()
   tab.add_touch_screen()
   tab.resize(width, height)
   tab.set_frame_rate(10)
   tab.visit("/")
+  tab
+}
+
+test "on a phone, the scores and the button are both in view, and a tap pours one drop" {
+  (width, height) = each((360, 640), (800, 380))
+  tab = open_on_phone(width, height)
   expect not tab.overflows_horizontally(css("html"))
   tab.tap(css(".ball", showing: "The Royal Ball"))
   wait(500ms)
@@ -293,6 +298,24 @@ test "on a phone, the scores and the button are both in view, and a tap pours on
   tab.tap("Splash")
   tab.tap(css("#ballroom"))
   expect text_of(tab, "#drops") == "16 drops"
+}
+
+fn start_on_phone() -> BrowserTab {
+  tab = open_on_phone(390, 664)
+  tab.tap("Play The Vicarage Hop")
+  wait(500ms)
+  tab
+}
+
+fn has_scrolled(tab: BrowserTab) -> Bool { tab.bounding_box(css("#top")).y < 0.0 }
+
+test "swiping up the room to read the dance card spills nothing" {
+  tab = start_on_phone()
+  tab.finger_down(css("#ballroom"), 190.0, 400.0)
+  tab.finger_move(css("#ballroom"), 190.0, 100.0)
+  tab.finger_up()
+  expect has_scrolled(tab)
+  expect text_of(tab, "#drops") == "10 drops"
 }
 
 fn splash_when(tab: BrowserTab, guest: Str, seen: Str) {
