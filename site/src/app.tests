@@ -318,6 +318,41 @@ test "swiping up the room to read the dance card spills nothing" {
   expect text_of(tab, "#drops") == "10 drops"
 }
 
+test "wherever a finger slides, it pours a drop or scrolls the page, and never both" {
+  set_time_limit(2m)
+  part = css(each("h1", "#ballroom", "#nearest", "#splash"))
+  distance = each(0.0, 6.0, 25.0, 150.0)
+  tab = start_on_phone()
+  box = tab.bounding_box(part)
+  (x, y) = (box.width / 2.0, box.height / 2.0)
+  tab.finger_down(part, x, y)
+  tab.finger_move(part, x, y - min(distance, box.y + y))
+  tab.finger_up()
+  is_press = not has_scrolled(tab) and [css("#ballroom"), css("#splash")].has(part)
+  expect text_of(tab, "#drops") == if is_press { "9 drops" } else { "10 drops" }
+}
+
+test "pinching the room to zoom spills nothing" {
+  tab = start_on_phone()
+  tab.finger_down(css("#ballroom"), 190.0, 200.0)
+  tab.finger_down(css("#ballroom"), 190.0, 260.0, finger: 2)
+  tab.finger_move(css("#ballroom"), 190.0, 400.0, finger: 2)
+  for finger in 1..=2 { tab.finger_up(finger: finger) }
+  expect text_of(tab, "#drops") == "10 drops"
+}
+
+test "the button pours as a finger lands on it, and the room as a mouse goes down" {
+  tab = start_on_phone()
+  tab.finger_down("Splash", 50.0, 20.0)
+  expect text_of(tab, "#drops") == "9 drops"
+  tab.finger_up()
+  tab.hover(css("#ballroom"))
+  tab.pointer_down()
+  expect text_of(tab, "#drops") == "8 drops"
+  tab.pointer_up()
+  expect text_of(tab, "#drops") == "8 drops"
+}
+
 fn splash_when(tab: BrowserTab, guest: Str, seen: Str) {
   expect becomes_true(
     60s,
