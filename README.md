@@ -14,7 +14,8 @@ has yet listened to its sound.
 
 ## How to play
 
-Press **Space**, click the room or tap **Splash**. **P** or **Escape** pauses, and **M** mutes.
+Press **Space**, click the room or tap **Splash**. **P** or **Escape** pauses, and **M** mutes. A tap
+on the room counts too, but only as your finger lifts, so that scrolling and zooming spill nothing.
 
 The waiter dawdles beside any guest who still needs a match, and the scent sets that guest looking
 round the room. An arrow shows their gaze. It turns gold and solid on someone who would bring the

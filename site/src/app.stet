@@ -33,6 +33,10 @@ fn press_key(event: KeyEvent) {
   }
 }
 
+// A finger or a pen that lands on the room may be about to scroll or zoom, so it splashes only as
+// it lifts. If the browser has taken it over by then, no lift is reported.
+fn can_scroll(event: PointerEvent) -> Bool { event.touch or event.pen }
+
 // On a phone, the list of balls and the dance card can leave the page scrolled down.
 task show_the_room {
   run while game.phase == :playing
@@ -43,7 +47,11 @@ task show_the_room {
 
 view Page() {
   <main class="game dark" class.inviting={game.phase == :inviting} on.keydown={press_key(event)}>
-    <div class="stage" on.pointerdown={if event.button == 0 { game.splash() }}>
+    <div
+      class="stage"
+      on.pointerdown={if event.button == 0 and not can_scroll(event) { game.splash() }}
+      on.pointerup={if event.button == 0 and can_scroll(event) { game.splash() }}
+    >
       <Ballroom/>
     </div>
     if game.phase == :inviting {

@@ -37,7 +37,7 @@ dt, small, h2 {
   color: var(--night);
   background: var(--rose);
   transition: none;
-  touch-action: manipulation;
+  touch-action: none; /* It pours as a finger lands, so no scroll may start from it. */
 }
 
 #splash:active { scale: 0.95 }
