@@ -21,3 +21,29 @@ test "in half of a laptop's screen, Pause is in view and the button hides no nam
   expect pause.x + pause.width <= 640.0
   expect not tab.bounding_box(css("#nearest")).overlaps(tab.bounding_box("Splash"))
 }
+
+const parts = "h1, .scores div, .tools button, .controls small, #nearest, #seen, #splash, #ballroom"
+
+// The dance card may be out of view, but it mustn't be in the way.
+fn fits(tab: BrowserTab, width: F64, height: F64) -> Bool {
+  boxes = tab.bounding_boxes(css(parts))
+  all = tab.bounding_boxes(css("{parts}, .dance-card"))
+  boxes.size == 13
+    and boxes.all(box => box.x >= 0.0 and box.x + box.width <= width)
+    and boxes.all(box => box.y >= 0.0 and box.y + box.height <= height)
+    and all.all(box => all.count(other => other.overlaps(box)) == 1)
+    and not tab.overflows_horizontally(css("html, h1, .scores div, .controls p"))
+}
+
+test "in a window of any shape, the room, the scores and the controls are in view and apart" {
+  set_time_limit(4m)
+  tab = show_longest_names()
+  height = each(320, 400, 480, 481, 600, 720, 900)
+  var misfits = List<Int>()
+  for width in 320..=1000 by 40 {
+    tab.resize(width + 1, height)
+    if not fits(tab, F64(width + 1), F64(height)) { misfits.push(width + 1) }
+  }
+
+  expect misfits == []
+}
