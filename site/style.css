@@ -28,7 +28,7 @@ body { margin: 0; background: var(--night) }
   background: radial-gradient(ellipse at 42% 50%, #41193f, var(--night) 75%);
 }
 
-.game.inviting { grid-template: "stage side" minmax(0, 1fr) / minmax(0, 1fr) 24rem }
+.game.inviting { grid-template: "stage side" minmax(0, 1fr) / minmax(0, 1fr) 24rem; height: 100dvh }
 
 .game > header {
   grid-area: header;
@@ -47,15 +47,18 @@ body { margin: 0; background: var(--night) }
 .tools { display: flex }
 kbd { color: var(--cream); border-color: var(--faded) }
 
-/* A window that's taller than it's wide has the side panel underneath. */
 @media (max-aspect-ratio: 1 / 1) {
+  .game.inviting { grid-template: "stage" min(78vw, 50dvh) "side" 1fr / minmax(0, 1fr); height: auto }
+}
+
+/* A tall window has the dance card underneath, and so does one that's too narrow to have it beside the controls. */
+@media (max-aspect-ratio: 1 / 1), (max-width: 57rem) and (height > 30rem) {
   .game {
     grid-template: "header" auto "stage" min(118vw, 100dvh - 13rem) "controls" auto "side" 1fr / minmax(0, 1fr);
     height: auto;
     min-height: 100dvh;
   }
 
-  .game.inviting { grid-template: "stage" min(78vw, 50dvh) "side" 1fr / minmax(0, 1fr) }
   .game > header { flex-wrap: wrap; gap: 0 0.5rem; padding: 0.3rem 0.75rem }
   .game > header h1 { font-size: 1.25rem }
 }
@@ -64,6 +67,6 @@ kbd { color: var(--cream); border-color: var(--faded) }
 @media (max-height: 30rem) and (min-aspect-ratio: 1001 / 1000) {
   .game { grid-template: "header header" auto "stage controls" minmax(0, 1fr) / minmax(0, 1fr) 13rem }
   .game.inviting { grid-template-columns: minmax(0, 1fr) 22rem }
-  .game > header { gap: 0.75rem; padding-block: 0.1rem }
+  .game > header { flex-wrap: wrap; gap: 0 0.75rem; padding-block: 0.1rem }
   .game > header h1 { font-size: 1.1rem }
 }

@@ -77,12 +77,8 @@ dt, small, h2 {
 .dance-card .in-ring { background: rgb(242 193 78 / 0.18) }
 .dance-card .in-ring span { color: var(--gold) }
 
-@media (max-aspect-ratio: 1 / 1) {
-  .scores { order: 1; justify-content: space-between; gap: 0; width: 100% }
-  .scores div { min-width: 0 }
+@media (max-aspect-ratio: 1 / 1), (max-width: 57rem) and (height > 30rem) {
   .scores dd { font-size: 1.15rem }
-  dt { font-size: 0.62rem; letter-spacing: 0.06em }
-
   .controls { grid-template-columns: repeat(2, minmax(0, 1fr)); gap: 0.6rem 1rem }
   .controls p { font-size: clamp(0.85rem, 4vw, 1.2rem) }
   #splash { grid-area: 2 / 1 / 3 / 3; height: 3.8rem }
@@ -101,4 +97,11 @@ dt, small, h2 {
   .controls p, .controls p:first-child { font-size: 1.05rem; text-align: center }
   .verdict { height: auto; text-align: center }
   .dance-card { display: none }
+}
+
+/* Where the header is too narrow for them, the scores get a row of their own. */
+@media (max-aspect-ratio: 1 / 1), (max-width: 57rem) and (height > 30rem), (max-width: 35rem) {
+  .scores { order: 1; justify-content: space-between; gap: 0; width: 100% }
+  .scores div { min-width: 0 }
+  dt { font-size: 0.62rem; letter-spacing: 0.06em }
 }
