@@ -240,6 +240,16 @@ test "a pause stops the clock, and the key that ends it spills nothing" {
   expect text_of(tab, "#time") == "1:28" and text_of(tab, "#drops") == "10 drops"
 }
 
+test "the game stays paused when Escape is held a little too long" {
+  tab = start_ball()
+  tab.key_down("escape")
+  wait(500ms)
+  tab.key_repeat("escape")
+  tab.key_up("escape")
+  wait(3s)
+  expect tab.is_visible("Carry on") and text_of(tab, "#time") == "1:30"
+}
+
 test "after the Pause button has been used, Space still splashes" {
   tab = start_ball()
   tab.click("Pause")
