@@ -250,6 +250,43 @@ test "the game stays paused when Escape is held a little too long" {
   expect tab.is_visible("Carry on") and text_of(tab, "#time") == "1:30"
 }
 
+// Whatever screen comes up while a key is down, its repeats and its release mustn't work that one.
+test "a key that's held down acts once, even if a pause or the paper comes meanwhile" {
+  set_time_limit(2m)
+  key = each("space", "enter", "escape", "p", "m")
+  (focus, comes) = each(
+    ("Splash", "nothing"),
+    ("Turn sound off", "nothing"),
+    ("Splash", "a pause"),
+    ("Splash", "the paper"),
+  )
+  tab = start_ball()
+  tab.focus(focus)
+  if comes == "the paper" {
+    for _ in 0..10 { tab.press("space") }
+  }
+
+  tab.key_down(key)
+  if comes == "a pause" {
+    tab.hide()
+    tab.show()
+  }
+
+  wait(if comes == "the paper" { 4s } else { 500ms })
+  before = outline(tab)
+  for _ in 0..3 {
+    tab.key_repeat(key)
+    expect outline(tab) == before
+  }
+
+  tab.key_up(key)
+  expect outline(tab) == before
+}
+
+fn outline(tab: BrowserTab) -> (Text, Text?) {
+  (text_of(tab, "h1, #drops, dialog h2"), tab.stored(:local, "muted"))
+}
+
 test "after the Pause button has been used, Space still splashes" {
   tab = start_ball()
   tab.click("Pause")
