@@ -92,7 +92,7 @@ It's all in site/src.
 | The rules, with their claims | hearts, floor, party, column, diary, and the lemmas in proofs/ |
 | Movement and advice | footwork, waiter, offer, matchmaking, demo |
 | People, places and words | cast, things, season, gossip, words |
-| The page's state and views | game, app, invitation, ballroom, hud, interval, paper |
+| The page's state and views | game, app, keys, invitation, ballroom, hud, interval, paper |
 | Drawing and sound | art/, band, waltz, sound |
 
 The page uses Stet's look, dialogs, icons and shortcuts. It leaves out toasts, since the one notice,

@@ -6,6 +6,7 @@ import ./game
 import ./hud { Controls, DanceCard, Scores, Verdict }
 import ./interval { Interval }
 import ./invitation { Invitation }
+import ./keys
 import ./paper { Paper }
 import ./sound
 
@@ -21,6 +22,7 @@ live commands = [
 var listener = shortcuts.Listener()
 
 fn press_key(event: KeyEvent) {
+  keys.ignore_repeat(event)
   if game.phase != :playing { return }
   shortcut = @listener.press(event, @commands) else return
 

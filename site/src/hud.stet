@@ -59,7 +59,6 @@ pub view Controls() {
       autofocus
       on.pointerdown={if event.button == 0 { game.splash() }}
       on.click={if event.click_count == 0 { game.splash() }}
-      on.keydown.enter={if event.repeat { event.prevent_default() }}
     >
       "Splash"
     </button>

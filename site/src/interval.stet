@@ -1,10 +1,12 @@
 import widgets/dialog
 import widgets/shortcuts { KeyCaps }
 import ./game
+import ./keys
 import ./sound
 
 // Keys don't leave a dialog, so it has to hear the ones that it lists for itself.
 fn press_key(event: KeyEvent) {
+  keys.ignore_repeat(event)
   if event.repeat { return }
   if shortcuts.keys_of(event) == "p" { game.resume() }
   if shortcuts.keys_of(event) == "m" { sound.toggle() }

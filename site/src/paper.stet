@@ -5,6 +5,7 @@ import ./art/scene
 import ./column
 import ./game
 import ./gossip
+import ./keys
 import ./portrait { Portrait }
 import ./rating { RatingHearts }
 import ./words { capitalized }
@@ -15,6 +16,7 @@ pub view Paper() {
     class="paper light"
     aria-label="The Morning Tattler"
     on.close={game.show_invitation()}
+    on.keydown={keys.ignore_repeat(event)}
   >
     <article>
       <header>
