@@ -1,5 +1,5 @@
 // These run a twin of the page's party, and read the canvas at the places where things should be.
-import test_tabs { BrowserTab, TestColor, css, open_tab, wait }
+import test_tabs { BrowserTab, TestColor, becomes_true, css, open_tab, wait }
 import ./art/camera { Camera }
 import ./party { Party }
 import ./things { Thing }
@@ -181,4 +181,24 @@ test "the good match that's in sight has a gold heart overhead" {
   :guest(seen) = twins.party.floor.first_in_sight(twins.party.floor.nearest_guest())
     else panic("a good match is a guest")
   expect hex(twins.color_at(twins.place(seen), height: 86.0)) == "#ffd640"
+}
+
+test "after a pause, the room shows a good match as soon as the words do" {
+  set_time_limit(2m)
+  var twins = open_twins()
+  for _ in 0..2 {
+    twins.tab.press("p")
+    wait(100ms)
+  }
+
+  expect becomes_true(30s, () => twins.tab.is_visible("Sees a good match"))
+  for _ in 0..300 {
+    if twins.party.is_good_moment() { break }
+    for _ in 0..6 { twins.party.step() }
+  }
+
+  // The heart over a good match swells as the gaze reaches them, and only then covers this spot.
+  :guest(seen) = twins.party.floor.first_in_sight(twins.party.floor.nearest_guest())
+    else panic("a good match is a guest")
+  expect hex(twins.color_at(twins.place(seen) + Vector { x: 11.0 }, height: 91.0)) == "#ffd640"
 }
