@@ -202,3 +202,39 @@ test "after a pause, the room shows a good match as soon as the words do" {
     else panic("a good match is a guest")
   expect hex(twins.color_at(twins.place(seen) + Vector { x: 11.0 }, height: 91.0)) == "#ffd640"
 }
+
+// Reads the colors along the path that the waiter takes as a ball opens.
+fn Twins.view_of_doorway(self) -> List<Text> {
+  List.filled_by(16, i => hex(@color_at(Vector { x: F64(i) * -10.0, y: 225.0 }, height: 25.0)))
+}
+
+// If the room goes on changing once the party has stopped, it wasn't showing what a press acts on.
+test "however play began, the room that's on show is the party as it stands" {
+  set_time_limit(2m)
+  twins = open_twins()
+  way_in = each(
+    List<Text>(),
+    ["Pause", "Carry on"],
+    ["Pause", "Start this ball again"],
+    ["Pause", "Leave the ball", "Play The Vicarage Hop"],
+    ["Play again"],
+  )
+  if way_in == ["Play again"] {
+    for _ in 0..10 { twins.tab.press("space") }
+    wait(4s)
+  }
+
+  for button in way_in {
+    twins.tab.press_in(button, "enter")
+    wait(300ms)
+  }
+
+  // This stops straight after a frame. A `wait` would add some that take no time, and hide a lag.
+  (earlier, clock) = (twins.view_of_doorway(), twins.tab.texts(css("#time")))
+  expect becomes_true(2s, () => twins.tab.texts(css("#time")) != clock)
+  latest = twins.view_of_doorway()
+  expect latest != earlier
+  twins.tab.press("p")
+  wait(300ms)
+  expect twins.view_of_doorway() == latest
+}
