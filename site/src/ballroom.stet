@@ -1,4 +1,4 @@
-// The canvas, and the loop that paints it.
+// The canvas, and the loop that moves the party on and paints it.
 import browser
 import ./art/scene
 import ./game
@@ -8,17 +8,21 @@ pub view Ballroom() {
     id="ballroom"
     role="img"
     aria-label="The ballroom"
-    on.mount={await keep_painting(element)}
+    on.mount={await run_frames(element)}
   ></canvas>
 }
 
-fn keep_painting(canvas: HTMLCanvasElement) {
+// One loop does both jobs, in this order, so that a press always acts on the moment that's on show.
+fn run_frames(canvas: HTMLCanvasElement) {
   pen = canvas.get_context("2d") else return
+  var last_frame = await Window.next_frame()
   loop {
+    now = await Window.next_frame()
+    game.keep_time(now - last_frame)
+    last_frame = now
     match_screen(canvas)
     is_still = Window.matches_media("(prefers-reduced-motion: reduce)")
     scene.draw_scene(pen, game.party, is_still)
-    _ = await Window.next_frame()
   }
 }
 

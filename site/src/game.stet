@@ -21,6 +21,9 @@ pub live progress = @saved_diary.value
 // This is how long the room has been on show since the night was decided.
 var encore_seconds = 0.0
 
+// This is the time that has passed and hasn't yet made up a whole step.
+var owed_seconds = 0.0
+
 // An address that ends in something like ?seed=7 always gets the same guests and the same start.
 fn new_party(ball: Ball) -> Party {
   Party(ball, router.query("seed")?.to_int() else Random.below(1_000_000))
@@ -79,22 +82,17 @@ pub fn splash() {
   if rating > 0 { @saved_diary.change(it => it.record(ball, rating)) }
 }
 
-task keep_time {
-  run while @phase is :inviting | :playing
+// Moves the party on by the milliseconds since the last frame.
+pub fn keep_time(gap: F64) {
+  if @phase is :paused | :morning { return }
 
-  var last_frame = await Window.next_frame(), owed = 0.0
-  loop {
-    now = await Window.next_frame()
+  // A hidden tab gets no frames, so a long gap counts as a short one.
+  @owed_seconds += min(gap, 100.0) / 1000.0
 
-    // A hidden tab gets no frames, so a long gap counts as a short one.
-    owed += min(now - last_frame, 100.0) / 1000.0
-    last_frame = now
-
-    // Rounding to the nearest step keeps a 60 Hz screen from getting none and then two.
-    while owed > step_seconds / 2.0 {
-      step()
-      owed -= step_seconds
-    }
+  // Rounding to the nearest step keeps a 60 Hz screen from getting none and then two.
+  while @owed_seconds > step_seconds / 2.0 {
+    step()
+    @owed_seconds -= step_seconds
   }
 }
 
