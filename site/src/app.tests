@@ -128,6 +128,16 @@ test "when the potion runs out, more presses neither splash nor skip the paper" 
   expect text_of(tab, "#drops") == "10 drops" and text_of(tab, "#time") == "1:30"
 }
 
+test "once the night is over, nothing pauses it or holds up the paper" {
+  tab = start_ball()
+  for _ in 0..10 { tab.press("space") }
+  tab.press("p")
+  tab.hide()
+  tab.show()
+  expect tab.is_disabled("Pause") and tab.count(css("dialog")) == 0
+  expect becomes_true(3s, () => tab.is_visible("The Morning Tattler"))
+}
+
 test "the clock runs down to dawn, and a quiet night is reported too" {
   set_time_limit(2m)
   tab = start_ball()

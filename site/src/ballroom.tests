@@ -1,6 +1,7 @@
 // These run a twin of the page's party, and read the canvas at the places where things should be.
 import test_tabs { BrowserTab, TestColor, becomes_true, css, open_tab, wait }
 import ./art/camera { Camera }
+import ./demo
 import ./party { Party }
 import ./things { Thing }
 import ./vector { Vector }
@@ -87,13 +88,25 @@ fn Twins.expect_ribbons(edit self, guests: [Int], color: Str) {
 
 fn hex(color: TestColor) -> Text { "#{color.r.hex(2)}{color.g.hex(2)}{color.b.hex(2)}" }
 
+fn Twins.expect_guests_in_place(self) {
+  for guest, character in @party.roster {
+    expect hex(@color_at(@place(guest) + Vector { x: -7.0 }, height: 17.0)) == character.color
+  }
+}
+
 test "each guest is drawn where they stand, in their own color" {
   set_time_limit(2m)
-  twins = open_twins()
-  for guest, character in twins.party.roster {
-    expect hex(twins.color_at(twins.place(guest) + Vector { x: -7.0 }, height: 17.0))
-      == character.color
-  }
+  open_twins().expect_guests_in_place()
+}
+
+test "a click on the party behind the invitation splashes nobody" {
+  set_time_limit(2m)
+  tab = open_tab("/?seed=1")
+  tab.set_frame_rate(10)
+  tab.click(css("#ballroom"))
+  var twins = Twins { tab, party: Party(demo.ball, 1) }
+  for _ in 0..8 { twins.next_frame() }
+  twins.expect_guests_in_place()
 }
 
 test "the gaze is drawn the way that the nearest guest faces, and is gold for a good match" {

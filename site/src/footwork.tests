@@ -43,6 +43,17 @@ test "a smitten guest keeps up with whatever they adore" {
   }
 }
 
+test "the cat prowls to every side of the room" {
+  var party = Party(:royal, 1), corners = Set<(Bool, Bool)>()
+  for _ in 0..30 {
+    let_pass(edit party, 1)
+    cat = party.floor.props[:cat]
+    corners.add((cat.x > 0.0, cat.y > 0.0))
+  }
+
+  expect corners.size == 4
+}
+
 fn turn_between(from: F64, to: F64) -> F64 { (to - from + pi).floor_mod(tau) - pi }
 
 test "everyone in a line of twelve follows the one that they adore, and looks at them" {
