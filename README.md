@@ -12,6 +12,21 @@ ring before dawn, and read all about it in the morning paper.
 It's written in Stet, whose pages are experimental. It has been tried only in Chromium, and nobody
 has yet listened to its sound.
 
+## Open questions
+
+The brief settles none of these. Each says what the game does today.
+
+- **Should a gold gaze always last a whole glance?** It can be cut short, as when someone walks
+  across it. At the Royal Ball about one in 25 is gone within a quarter of a second, and a press that
+  comes just too late can waste a drop.
+- **Should the wait for a gold gaze have a limit?** A guest may finish at the tray without seeing
+  their match. For a simulated player who missed up to three times, about one night in 500 had a
+  wait of over half a minute, and the longest was 63 seconds.
+- **Should a key splash straight after a pause?** No press counts for 0.4 seconds after play starts
+  or resumes, so that a double click spills nothing. A gold gaze can pass in that time.
+- **Should Space press the Pause or sound button when it has the focus?** In play it always
+  splashes, and Enter presses the button.
+
 ## How to play
 
 Press **Space**, click the room or tap **Splash**. **P** or **Escape** pauses, and **M** mutes. A tap
@@ -67,10 +82,12 @@ These are only tested too:
 - Guests follow and face what they adore, loops dance, and everyone stays in the room.
 - A simulated player with a person's reactions can win each ball, on the seeds that were tried.
 - The keys, taps, pause, scores, dance card, paper and saved hearts, in page tests. Others read the
-  guests, the gaze and the ribbons back from the canvas.
+  guests, the gaze and the ribbons back from the canvas, and check that it's never a frame behind.
+- A key that's held down acts once, and a touch that scrolls or zooms pours nothing.
+- The room, the scores and the controls fit in windows from about 320 to 1,000 pixels wide.
 
 It's checked as the game runs, and not proved, that what a guest adores is still in the room, and
-that a saved rating is from 0 to 3.
+that a saved rating is from 0 to 3. If one isn't, the whole season starts afresh.
 
 ## Where the brief was silent
 
