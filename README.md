@@ -3,7 +3,8 @@
 A one-button game. You are a waiter circling a ballroom with a love potion. A press splashes the
 nearest guest, who falls for the first thing they see and follows it about. Good timing makes a chain
 of admirers, and bad timing makes a queue for the coat rack. Close the whole party into one dancing
-ring before dawn, and read all about it in the morning paper.
+ring before dawn, in a way that pleases the hostess if you can, and read all about it in the morning
+paper.
 
     stet run --watch    # serves it at http://127.0.0.1:8080 (needs Node 22.15 or later)
     stet test           # the page's tests need Chromium
@@ -12,34 +13,48 @@ ring before dawn, and read all about it in the morning paper.
 It's written in Stet, whose pages are experimental. It has been tried only in Chromium, and nobody
 has yet listened to its sound.
 
-## Open questions
-
-The brief settles none of these. Each says what the game does today.
-
-- **Should a gold gaze always last a whole glance?** It can be cut short, as when someone walks
-  across it. At the Royal Ball about one in 25 is gone within a quarter of a second, and a press that
-  comes just too late can waste a drop.
-- **Should the wait for a gold gaze have a limit?** A guest may finish at the tray without seeing
-  their match. For a simulated player who missed up to three times, about one night in 500 had a
-  wait of over half a minute, and the longest was 63 seconds.
-- **Should a key splash straight after a pause?** No press counts for 0.4 seconds after play starts
-  or resumes, so that a double click spills nothing. A gold gaze can pass in that time.
-- **Should Space press the Pause or sound button when it has the focus?** In play it always
-  splashes, and Enter presses the button.
-
 ## How to play
 
 Press **Space**, click the room or tap **Splash**. **P** or **Escape** pauses, and **M** mutes. A tap
 on the room counts too, but only as your finger lifts, so that scrolling and zooming spill nothing.
+No press counts for 0.4 seconds after play starts or resumes. In play, Space always splashes, even
+when Pause or the sound button has the focus, and Enter presses the button.
 
 The waiter dawdles beside any guest who still needs a match, and the scent sets that guest looking
 round the room. An arrow shows their gaze. It turns gold and solid on someone who would bring the
-ring closer, and that's the moment to press. If you miss, he'll be round again.
+ring closer, and that's the moment to press. If you miss, he'll be round again. A gold gaze may be
+cut short, as when someone walks across it, and the wait for one has no limit.
 
 The season has five balls, of 4 to 12 guests, whose glances get shorter. Each has a time limit and
 six drops to spare. A closed ring earns one heart, two if at most two drops were wasted, and three if
-none were. Your best is kept in the browser. Add `?seed=7` to the address to get the same guests each
-time.
+none were. Your best is kept in the browser. Add `?seed=7` to the address to get the same guests and
+wishes each time.
+
+## The hostess's wishes
+
+- **A match,** "A must adore B", is granted while A adores B. B adoring A doesn't count. **A feud,**
+  "Keep C and D apart", is granted while neither adores the other.
+- The five balls have 1, 1, 2, 2 and 3 matches, and 0, 1, 1, 2 and 2 feuds. No guest is named in two
+  wishes, and one ring of the whole party can always grant them all. They're drawn afresh for each
+  night, and stay fixed through it. The party behind the invitation has none.
+- **Each night opens on her card.** The party and the clock wait until you go on, with the same
+  button, and that press pours nothing. The dance card and the pause screen say which wishes are
+  granted just now.
+- **Both guests of a wish wear its badge,** which shows the kind of wish, and who's to do the
+  adoring, without relying on color. No badge or gold heart hides a face.
+- **Gold knows nothing of wishes,** so choosing among gold gazes is your job. But when splashing the
+  guest at the tray would grant a wish, or spoil one that's granted, the arrow and the words beside
+  Splash say which, gold or not.
+- **There are second chances.** The waiter also stops for a guest who should adore someone and
+  doesn't, or who adores their enemy. At the tray, a guest's eye seeks out the one that they're
+  wished to adore, and rests there for twice the usual glance. Ignoring the wishes leaves time to win.
+- **Closing the ring with every wish granted earns that ball's rosette,** however many drops it took.
+  It's saved at once. Hearts and rosettes are never lost.
+- The invitation suggests the first ball that hasn't been won, then the first without a rosette, and
+  then the first with the fewest hearts.
+- Won or lost, the paper and the copied column report each wish as the night left it. The night that
+  earns the last of the five rosettes brings the waiter a grand farewell, and from then on the
+  invitation says that the season is complete.
 
 ## The rules that it keeps
 
