@@ -104,7 +104,7 @@ test "a click on the party behind the invitation splashes nobody" {
   tab = open_tab("/?seed=1")
   tab.set_frame_rate(10)
   tab.click(css("#ballroom"))
-  var twins = Twins { tab, party: Party(demo.ball, 1) }
+  var twins = Twins { tab, party: demo.new_party(1) }
   for _ in 0..8 { twins.next_frame() }
   twins.expect_guests_in_place()
 }

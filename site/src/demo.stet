@@ -1,8 +1,7 @@
 // Plays the party that's shown behind the invitation.
 import ./party { Party }
-import ./season { Ball }
 
-pub const ball = Ball.soiree
+pub fn new_party(seed: Int) -> Party { Party(:soiree, seed, has_hostess: false) }
 
 // It makes good matches, but its third drop goes to the coat rack, to show what can go wrong.
 pub fn wants_splash(party: Party) -> Bool {

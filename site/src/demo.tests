@@ -1,7 +1,8 @@
 import ./party { goes_on }
 
 test "the demonstration courts the coat rack, and then closes the ring" {
-  var party = Party(ball, each(0..5))
+  var party = new_party(each(0..5))
+  expect party.wishes.is_empty()
   while goes_on(edit party) {
     if wants_splash(party) { _ = party.splash() }
   }

@@ -13,7 +13,7 @@ import ./sound
 pub type Phase = inviting | playing | paused | morning
 
 pub var phase = Phase.inviting
-pub var party = new_party(demo.ball)
+pub var party = demo.new_party(new_seed())
 
 live saved_diary = storage.slot("diary", Diary {})
 pub live progress = @saved_diary.value
@@ -24,20 +24,18 @@ var encore_seconds = 0.0
 // This is the time that has passed and hasn't yet made up a whole step.
 var owed_seconds = 0.0
 
-// An address that ends in something like ?seed=7 always gets the same guests and the same start.
-fn new_party(ball: Ball) -> Party {
-  Party(ball, router.query("seed")?.to_int() else Random.below(1_000_000))
-}
+// An address that ends in something like ?seed=7 always gets the same guests, wishes and start.
+fn new_seed() -> Int { router.query("seed")?.to_int() else Random.below(1_000_000) }
 
 pub fn start(ball: Ball) {
   sound.wake()
-  open_room(ball)
+  open_room(Party(ball, new_seed()))
   @phase = :playing
   settle()
 }
 
 pub fn show_invitation() {
-  open_room(demo.ball)
+  open_room(demo.new_party(new_seed()))
   @phase = :inviting
 }
 
@@ -59,8 +57,8 @@ task pause_when_away {
   }
 }
 
-fn open_room(ball: Ball) {
-  @party = new_party(ball)
+fn open_room(take fresh: Party) {
+  @party = fresh
   @encore_seconds = 0.0
 }
 
@@ -102,7 +100,7 @@ fn step() {
   ending = @party.ending else return
   @encore_seconds += step_seconds
   if @encore_seconds < encore(ending) { return }
-  if @phase == :inviting { open_room(demo.ball) } else { @phase = :morning }
+  if @phase == :inviting { open_room(demo.new_party(new_seed())) } else { @phase = :morning }
 }
 
 table encore(ending: Ending) -> F64 {

@@ -11,6 +11,7 @@ import ./season { Ball }
 import ./things { Thing }
 import ./vector { Vector }
 import ./waiter { Rounds }
+import ./wishes { Wish }
 
 pub data Splash { guest: Int, thing: Thing, seconds: F64 }
 pub type Ending = ring_closed | potion_spent | dawn
@@ -18,6 +19,7 @@ pub type Ending = ring_closed | potion_spent | dawn
 pub type Party {
   pub readonly ball: Ball,
   pub readonly roster: List<Character>,
+  pub readonly wishes: List<Wish>,
   pub readonly floor: Floor,
   pub readonly hearts: Hearts,
   pub readonly splashes: List<Splash> = [],
@@ -43,15 +45,19 @@ pub type Party {
   claim every guest, crush in @hearts.crushes { crush == history(@splashes, guest).last() }
   // The hints are never out of date.
   claim matchmaking.is_advice_for(@good_matches, @hearts)
+  // No guest is named in two wishes, and there's a ring of the whole party that grants them all.
+  claim wishes.name_different_guests(@wishes, @ball.guest_count)
+  claim wishes.can_all_be_granted(@wishes, @ball.guest_count)
 
 // Lists all that a guest has fallen for, from first to last.
 pub spec fn history(splashes: [Splash], guest: Int) -> [Thing] {
   splashes.filter(splash => splash.guest == guest).map(splash => splash.thing)
 }
 
-pub fn Party.new(ball: Ball, seed: Int) -> Party {
+pub fn Party.new(ball: Ball, seed: Int, has_hostess: Bool = true) -> Party {
   claim result.ball == ball and result.seconds == 0.0
   claim result.splashes.is_empty() and result.ending is none
+  claim result.wishes == if has_hostess { wishes.draw(ball, seed) } else { [] }
 
   var rng = random.new(seed)
   guests = List.filled_by(ball.guest_count, guest => arrival(guest, ball.guest_count))
@@ -62,6 +68,7 @@ pub fn Party.new(ball: Ball, seed: Int) -> Party {
     ball,
     roster,
     rng,
+    wishes: if has_hostess { wishes.draw(ball, seed) } else { [] },
     floor: Floor { guests, waiter: at_the_door, props: ball.props() },
     good_matches: matchmaking.good_matches(hearts),
     hearts,
@@ -108,6 +115,7 @@ pub fn Party.splash(edit self) -> Splash? {
   claim (result is none) == (old @ending is not none)
   claim if result is none { identical(self, old self) }
   claim identical(@floor, old @floor) and @ball == old @ball and identical(@seconds, old @seconds)
+  claim identical(@wishes, old @wishes)
   claim if result is some(splash) {
     0 <= splash.guest < @floor.guests.size
       and (not any guest in 0..@floor.guests.size {
@@ -148,6 +156,7 @@ pub fn Party.step(edit self) {
   claim identical(@hearts, old @hearts) and identical(@splashes, old @splashes)
   claim if old @ending is not none { @ending == old @ending }
   claim @ball == old @ball and identical(@seconds, old @seconds + step_seconds)
+  claim identical(@wishes, old @wishes)
 
   @seconds += step_seconds
   footwork.move_cat(edit @floor, @seconds)
@@ -170,4 +179,14 @@ pub fn Party.rating(self) -> Rating {
     1 | 2 => 2
     else => 1
   }
+}
+
+// The rosette is for closing the ring with every wish granted, however many drops it took.
+pub fn Party.earns_rosette(self) -> Bool {
+  claim result == (@hearts.is_one_ring() and every wish in @wishes { wish.is_granted(@hearts) })
+
+  // It never comes without a heart, or to a night that's still going on.
+  claim if result { @rating() > 0 and @ending is not none }
+
+  @ending == Ending.ring_closed and @wishes.all(wish => wish.is_granted(@hearts))
 }

@@ -101,3 +101,50 @@ test "however the potion is spilled, everyone stays in the room" (
     expect_all_in_the_room(party.floor)
   }
 }
+
+// Finds a guest by their letter in the ticket's cases. A and B are the first wish's, and so on
+// through the wishes, and then come those who aren't named in any.
+pub fn lettered(party: Party, letter: u8) -> Int {
+  var order = List<Int>()
+  for wish in party.wishes { order.extend([wish.first, wish.second]) }
+  for guest in 0..party.roster.size {
+    if not order.has(guest) { order.push(guest) }
+  }
+
+  order[Int(letter - 'A')]
+}
+
+// "AB BC" splashes A while A sees B, and then B while B sees C.
+pub fn arrange_all(edit party: Party, splashes: Str) {
+  for pair in splashes.words() {
+    arrange(edit party, lettered(party, pair[0]), :guest(lettered(party, pair[1])))
+  }
+}
+
+pub fn granted(party: Party) -> List<Bool> {
+  party.wishes.map(wish => wish.is_granted(party.hearts))
+}
+
+test "a seed gives the guests that it gave before there were wishes" {
+  party = Party(:royal, 3)
+  expect party.roster[0] == :widow and party.roster[11] == :debutante
+}
+
+test "the rosette takes a closed ring and every wish, however many drops are wasted" {
+  (ball, splashes, wishes_granted, rating, has_rosette) = each(
+    (Ball.vicarage, "AB", [true][..], 0, false),
+    (Ball.vicarage, "AB BC CD DA", [true][..], 3, true),
+    (Ball.vicarage, "BA AD DC CB", [false][..], 3, false),
+    (Ball.vicarage, "AC AB BC CD DA", [true][..], 2, true),
+    (Ball.vicarage, "AC AD AC AD AC AD AB BC CD DA", [true][..], 1, true),
+    (Ball.vicarage, "AB BA CD DC", [true][..], 0, false),
+    (Ball.soiree, "", [false, true][..], 0, false),
+    (Ball.soiree, "DA AB BE EF FC", [true, true][..], 0, false),
+    (Ball.soiree, "DA AB BE EF FC CD", [true, false][..], 3, false),
+    (Ball.soiree, "DA AB BE EC CF FD", [true, true][..], 3, true),
+  )
+  var party = Party(ball, 1)
+  arrange_all(edit party, splashes)
+  expect granted(party) == wishes_granted
+  expect party.rating() == rating and party.earns_rosette() == has_rosette
+}

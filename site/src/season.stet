@@ -4,12 +4,14 @@ import ./vector { Vector }
 
 // `drops` is how many splashes the potion holds, and `seconds` is the time until dawn. `glance` is
 // how many seconds a guest's eye rests on each thing, which is the player's window to press.
-pub table Ball | title: Str            | guest_count: Size | drops: Size | seconds: F64 | glance: F64 {
-  vicarage     | "The Vicarage Hop"    | 4                 | 10          | 90.0         | 0.8
-  soiree       | "The Rose Soirée"     | 6                 | 12          | 100.0        | 0.62
-  regimental   | "The Regimental Ball" | 8                 | 14          | 120.0        | 0.52
-  winter       | "The Winter Gala"     | 10                | 16          | 135.0        | 0.45
-  royal        | "The Royal Ball"      | 12                | 18          | 150.0        | 0.38
+// `matches` and `feuds` count the hostess's wishes.
+pub table Ball | title: Str | guest_count: Size | drops: Size | seconds: F64 | glance: F64
+    | matches: Size | feuds: Size {
+  vicarage   | "The Vicarage Hop"    | 4  | 10 | 90.0  | 0.8  | 1 | 0
+  soiree     | "The Rose Soirée"     | 6  | 12 | 100.0 | 0.62 | 1 | 1
+  regimental | "The Regimental Ball" | 8  | 14 | 120.0 | 0.52 | 2 | 1
+  winter     | "The Winter Gala"     | 10 | 16 | 135.0 | 0.45 | 2 | 2
+  royal      | "The Royal Ball"      | 12 | 18 | 150.0 | 0.38 | 3 | 2
 }
 
 pub fn Ball.next(self) -> Ball? { Ball.all.get(Int(self) + 1) }

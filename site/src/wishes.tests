@@ -1,0 +1,28 @@
+import ./hearts { hearts_of }
+
+test "a match is granted while the first adores the second, and not the other way round" {
+  wish = Wish { kind: :love_match, first: 0, second: 1 }
+  expect ["1---", "10--", "1230"].all(plan => wish.is_granted(hearts_of(plan)))
+  expect not ["----", "-0--", "2-1-", "r---"].any(plan => wish.is_granted(hearts_of(plan)))
+}
+
+test "a feud is granted while neither adores the other" {
+  wish = Wish { kind: :feud, first: 2, second: 3 }
+  expect ["----", "--00", "3-0r"].all(plan => wish.is_granted(hearts_of(plan)))
+  expect not ["--3-", "---2", "--32"].any(plan => wish.is_granted(hearts_of(plan)))
+}
+
+test "each ball has its number of matches and feuds, and nobody is named twice" (seed: Int) {
+  for i, ball in Ball.all {
+    wishes = draw(ball, seed)
+    expect wishes.count(wish => wish.kind == :love_match) == [1, 1, 2, 2, 3][i]
+    expect wishes.count(wish => wish.kind == :feud) == [0, 1, 1, 2, 2][i]
+    named = wishes.map(wish => wish.first) + wishes.map(wish => wish.second)
+    expect Set.of(named).size == 2 * wishes.size
+    expect named.all(guest => 0 <= guest < ball.guest_count)
+  }
+}
+
+test "any guest may be wished on any other" {
+  expect Set.of(List.filled_by(200, seed => draw(:vicarage, seed))).size == 4 * 3
+}
