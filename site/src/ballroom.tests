@@ -170,11 +170,12 @@ test "a chain's ribbons are pink, and turn gold when it closes" {
   twins.expect_ribbons([0, 1, 2, 3], "#f2c14e")
 }
 
-// A couple dance so close that they hide their own ribbons, so those can't be read.
+// A couple dance so close that they hide their own ribbons, so those can't be read. They mostly
+// hide their follower's too, and these three guests are chosen because theirs soon comes into view.
 test "the ribbon of a guest who trails after the ring stays pink" {
   set_time_limit(4m)
   var twins = open_twins()
-  for (guest, other) in [(0, 2), (2, 0), (1, 2)] {
+  for (guest, other) in [(0, 3), (3, 0), (2, 3)] {
     twins.wait_for(
       "the next match",
       party => party.floor.nearest_guest() == guest
@@ -183,8 +184,8 @@ test "the ribbon of a guest who trails after the ring stays pink" {
     twins.splash()
   }
 
-  expect twins.party.hearts.ring() == [0, 2]
-  twins.expect_ribbons([1], "#ff5d9e")
+  expect twins.party.hearts.ring() == [0, 3]
+  twins.expect_ribbons([2], "#ff5d9e")
 }
 
 test "the good match that's in sight has a gold heart overhead" {

@@ -1,5 +1,6 @@
 import random
 import ./hearts { hearts_of }
+import ./wishes { Wish }
 
 test "the head of a chain should fall for a newcomer, and for its tail only at the end" {
   expect good_matches(hearts_of("12--")) == [[], [], [3], [0]]
@@ -41,12 +42,14 @@ test splashes_needed {
 
 // Searches the ways to stand everyone in one ring, for the one that takes the fewest new
 // attachments. `fewest[used][last]` is the best for a line from guest 0 to `last`, through the
-// guests whose bits are set in `used`.
-pub fn search_for_ring(crushes: [Thing?]) -> Int {
+// guests whose bits are set in `used`. The ring has to grant the `wishes`, and it's 99 if none can.
+pub fn search_for_ring(crushes: [Thing?], wishes: [Wish] = []) -> Int {
   count = crushes.size
   cost = List.filled_by(
     count,
-    guest => List.filled_by(count, other => if crushes[guest] == Thing.guest(other) {
+    guest => List.filled_by(count, other => if wishes.any(wish => forbids(wish, guest, other)) {
+      99
+    } else if crushes[guest] == Thing.guest(other) {
       0
     } else {
       1
@@ -73,6 +76,13 @@ pub fn search_for_ring(crushes: [Thing?]) -> Int {
   }
 
   best
+}
+
+fn forbids(wish: Wish, guest: Int, other: Int) -> Bool {
+  match wish.kind {
+    :love_match => guest == wish.first and other != wish.second
+    :feud => [(guest, other), (other, guest)].has((wish.first, wish.second))
+  }
 }
 
 // A guest who's paired with themself adores the coat rack, or nothing.

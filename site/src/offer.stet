@@ -1,6 +1,6 @@
 // A guest at the waiter's tray. One sniff of the potion sets them looking all round the room.
 import math { pi, tau }
-import ./floor { Floor }
+import ./floor { Floor, Person }
 import ./footwork { nudged_out, step_seconds, walk }
 import ./things { Thing }
 import ./vector { Vector, turn_toward }
@@ -15,33 +15,63 @@ const longest_offer = 9.0
 const gaze_speed = 3.6
 
 // The guest's eye has `turned` so far, and has `rested` for so many seconds on what they've `seen`.
+// One who's wished to adore their `intended` begins by seeking them out.
 pub type Offer {
   pub readonly guest: Int,
   pub readonly rested: F64 = 0.0,
   seen: Thing,
+  intended: Int?,
+  is_seeking: Bool,
   passed_over: Set<Thing> = Set(),
   turned: F64 = 0.0,
   seconds: F64 = 0.0,
 }
 
-pub fn Offer.new(floor: Floor, guest: Int) -> Offer {
-  Offer { guest, seen: floor.first_in_sight(guest) }
+pub fn Offer.new(floor: Floor, guest: Int, intended: Int?) -> Offer {
+  Offer { guest, intended, seen: floor.first_in_sight(guest), is_seeking: intended is not none }
 }
 
-pub fn Offer.is_over(self) -> Bool { @turned > tau * 1.3 or @seconds > longest_offer }
+fn Offer.sees_intended(self) -> Bool { @seen is :guest(other) and @intended == other }
+
+fn Offer.length_of_glance(self, glance: F64) -> F64 {
+  if @sees_intended() { 2.0 * glance } else { glance }
+}
+
+// The waiter never cuts short a look at the intended. But if that was all that he stopped for, he
+// doesn't stay for a look round the room, which would use up the night of one who ignores the
+// wishes.
+pub fn Offer.is_over(self, matches: [Int], glance: F64) -> Bool {
+  if @sees_intended() and @rested < @length_of_glance(glance) { return false }
+  if @intended is not none and not @is_seeking and matches.is_empty() { return true }
+  @turned > tau * 1.3 or @seconds > longest_offer
+}
 
 // `matches` lists those that it would help for the guest to fall for.
 pub fn Offer.step(edit self, edit floor: Floor, matches: [Int], glance: F64) {
   claim floor.guests.size == old floor.guests.size
 
   clear_space(edit floor, @guest)
-  if matches.first() is some(hopeful) {
+  if @hopeful(matches, glance) is some(hopeful) {
     part_the_crowd(edit floor, @guest, hopeful)
     peer_round(edit floor, @guest, hopeful)
   }
 
-  if floor.nearest_guest() == @guest { @look_round(edit floor, matches, glance) }
+  if floor.nearest_guest() == @guest {
+    if @is_seeking and @intended is some(intended) {
+      @seek(edit floor, intended, matches, glance)
+    } else {
+      @look_round(edit floor, matches, glance)
+    }
+  }
+
   @seconds += step_seconds
+}
+
+// Picks the one that the guest should have a clear view of. That's whoever their eye is resting on,
+// if it's worth a splash, since a slip onto someone who walked across can cost the rosette.
+fn Offer.hopeful(self, matches: [Int], glance: F64) -> Int? {
+  if @is_lingering(matches, glance) and @seen is :guest(other) { return other }
+  if @is_seeking { @intended } else { matches.first() }
 }
 
 // The guest steps up to the tray and the others stand back, so it's plain who's nearest.
@@ -86,28 +116,58 @@ fn peer_round(edit floor: Floor, viewer: Int, hopeful: Int) {
   walk(edit floor.guests[viewer], aside * sidestep_speed.copysign(aside.dot(eye - disc.center)))
 }
 
-// The guest's eye rests on each thing for one glance, and then sweeps on to the next. Only a good
-// match gets a second glance, or a neighbor who kept drifting into view would use up the offer.
-fn Offer.look_round(edit self, edit floor: Floor, matches: [Int], glance: F64) {
-  before = floor.guests[@guest].facing
-  if @rested < glance and @seen != :wallpaper and not @passed_over.has(@seen) {
+// The guest's eye takes the shorter way to their intended. It still rests on each good match that
+// it meets, or their gaze would flash gold too briefly to be taken.
+fn Offer.seek(edit self, edit floor: Floor, intended: Int, matches: [Int], glance: F64) {
+  if @is_lingering(matches, glance) {
     keep_in_view(edit floor, @guest, @seen)
   } else {
-    if not (@seen is :guest(other) and matches.has(other)) { @passed_over.add(@seen) }
+    turn_to(edit floor.guests[@guest], copy floor.guests[intended].position)
+  }
+
+  @take_in(floor)
+  if @sees_intended() and @rested >= @length_of_glance(glance) { @is_seeking = false }
+}
+
+// The guest's eye rests on each thing for one glance, and then sweeps on to the next. Only a good
+// match or the intended gets another, or a neighbor who kept drifting into view would use up the
+// offer.
+fn Offer.look_round(edit self, edit floor: Floor, matches: [Int], glance: F64) {
+  before = floor.guests[@guest].facing
+  if @rested < @length_of_glance(glance) and @seen != :wallpaper and not @passed_over.has(@seen) {
+    keep_in_view(edit floor, @guest, @seen)
+  } else {
+    if not @is_drawn_to_seen(matches) { @passed_over.add(@seen) }
     floor.guests[@guest].facing += gaze_speed * step_seconds
   }
 
+  @take_in(floor)
+  @turned += floor.guests[@guest].facing - before
+}
+
+fn Offer.is_drawn_to_seen(self, matches: [Int]) -> Bool {
+  @sees_intended() or (@seen is :guest(other) and matches.has(other))
+}
+
+fn Offer.is_lingering(self, matches: [Int], glance: F64) -> Bool {
+  @is_drawn_to_seen(matches) and @rested < @length_of_glance(glance)
+}
+
+fn Offer.take_in(edit self, floor: Floor) {
   seen = floor.first_in_sight(@guest)
   @rested = if seen == @seen { @rested + step_seconds } else { 0.0 }
   @seen = seen
-  @turned += floor.guests[@guest].facing - before
+}
+
+fn turn_to(edit person: Person, place: Vector) {
+  wanted = (place - person.position).angle()
+  person.facing = turn_toward(person.facing, wanted, gaze_speed * step_seconds)
 }
 
 // Turns toward the middle of a thing, unless something nearer hides that part of it.
 fn keep_in_view(edit floor: Floor, guest: Int, thing: Thing) {
   disc = floor.disc_of(thing) else return
   before = floor.guests[guest].facing
-  wanted = (disc.center - floor.guests[guest].position).angle()
-  floor.guests[guest].facing = turn_toward(before, wanted, gaze_speed * step_seconds)
+  turn_to(edit floor.guests[guest], disc.center)
   if floor.first_in_sight(guest) != thing { floor.guests[guest].facing = before }
 }

@@ -162,7 +162,7 @@ pub fn Party.step(edit self) {
   footwork.move_cat(edit @floor, @seconds)
   footwork.move_guests(edit @floor, @hearts, @rounds.guest_at_tray(), edit @rng, @seconds)
   footwork.make_room(edit @floor)
-  @rounds.step(edit @floor, @good_matches, @ball.glance)
+  @rounds.step(edit @floor, @good_matches, @wishes, @hearts, @ball.glance)
   if @ending is none and @seconds >= @ball.seconds { @ending = :dawn }
 }
 

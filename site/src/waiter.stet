@@ -1,10 +1,12 @@
 // The waiter's rounds. He sweeps past the guests who are well matched, and dawdles by any who
-// aren't, to offer them the tray.
+// aren't, or who stand in the way of a wish, to offer them the tray.
 import math { pi, tau }
 import ./floor { Floor }
 import ./footwork { step_seconds, walk }
+import ./hearts { Hearts }
 import ./offer { Offer }
 import ./vector { Vector }
+import ./wishes { Wish, intended, is_wayward }
 
 const brisk_speed = 165.0
 const dawdling_speed = 14.0
@@ -40,19 +42,34 @@ pub fn Rounds.leave(edit self, guest: Int) {
 }
 
 // `matches` lists, for each guest, those that it would help for them to fall for.
-pub fn Rounds.step(edit self, edit floor: Floor, matches: [List<Int>], glance: F64) {
+pub fn Rounds.step(
+  edit self,
+  edit floor: Floor,
+  matches: [List<Int>],
+  wishes: [Wish],
+  hearts: Hearts,
+  glance: F64,
+) {
   require floor.guests.size == matches.size > 0
   claim floor.guests.size == old floor.guests.size
 
-  is_wanted = matches.map(others => not others.is_empty())
+  is_wanted = List.filled_by(
+    matches.size,
+    guest => not matches[guest].is_empty() or is_wayward(wishes, hearts, guest),
+  )
   @hurry -= step_seconds
   if @offer is none { @forget_snubs() }
   @circle(edit floor, is_wanted)
-  if @offer is none and @hurry <= 0.0 { @make_offer(floor, is_wanted) }
+  if @offer is none and @hurry <= 0.0 { @make_offer(floor, is_wanted, wishes) }
   if edit @offer is some(offer) {
     guest = offer.guest
     offer.step(edit floor, matches[guest], glance)
-    if offer.is_over() or not is_wanted[guest] { @leave(guest) }
+    if offer.is_over(matches[guest], glance) or not is_wanted[guest] {
+      @leave(guest)
+
+      // Hurrying on from a second chance could take him past the same good match on every lap.
+      if matches[guest].is_empty() { @hurry = 0.0 }
+    }
   }
 }
 
@@ -62,13 +79,13 @@ fn Rounds.forget_snubs(edit self) {
   @snubs.retain((_, seconds) => seconds > 0.0)
 }
 
-fn Rounds.make_offer(edit self, floor: Floor, is_wanted: [Bool]) {
+fn Rounds.make_offer(edit self, floor: Floor, is_wanted: [Bool], wishes: [Wish]) {
   var closest = scent_distance
   for guest in 0..floor.guests.size {
     distance = floor.distance_from_waiter(guest)
     if is_wanted[guest] and not @snubs.has(guest) and distance < closest {
       closest = distance
-      @offer = Offer(floor, guest)
+      @offer = Offer(floor, guest, intended(wishes, guest))
     }
   }
 }

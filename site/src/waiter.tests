@@ -1,16 +1,27 @@
 import random
-import ./matchmaking { search_for_ring }
-import ./party { Ending, Party, arrange, expect_all_in_the_room, goes_on, let_pass }
+import ./matchmaking { search_for_ring, splashes_needed }
+import ./party {
+  Ending, Party, arrange, arrange_all, expect_all_in_the_room, goes_on, lettered, let_pass,
+}
 import ./season { Ball }
 import ./things { Thing }
 import ./vector { turn_toward }
 
 // Plays as a person would, who presses a little while after the moment looks good. They hold back
-// only if it passes soon enough for them to notice.
-fn play(edit party: Party, reaction: F64, seed: Int) {
-  var rng = random.new(seed)
+// only if it passes soon enough for them to notice. One who `is_choosy` has the rosette in mind.
+fn play(edit party: Party, reaction: F64, seed: Int, is_choosy: Bool = false) {
+  var rng = random.new(seed), passed_up = Set<List<Thing?>>()
   while goes_on(edit party) {
     if not party.is_good_moment() { continue }
+    if is_choosy {
+      var after = copy party
+      _ = after.splash()
+      if passed_up.has(after.hearts.crushes) or not is_on_course(after) {
+        passed_up.add(after.hearts.crushes)
+        continue
+      }
+    }
+
     var delay = reaction * (0.7 + 0.6 * rng.float())
     while delay > 0.0 and (party.is_good_moment() or delay < reaction * 0.6) {
       party.step()
@@ -19,6 +30,38 @@ fn play(edit party: Party, reaction: F64, seed: Int) {
 
     if delay <= 0.0 { _ = party.splash() }
   }
+}
+
+// Says whether the rosette could be earned in as few more splashes as the ring alone would take.
+fn is_on_course(party: Party) -> Bool {
+  search_for_ring(party.hearts.crushes, wishes: party.wishes) == splashes_needed(party.hearts)
+}
+
+test "someone who takes every gold gaze wins 19 nights in 20, though seldom the last rosette" {
+  set_time_limit(4m)
+  ball = each(Ball.all)
+  var wins = 0, rosettes = 0
+  for seed in 0..40 {
+    var party = Party(ball, seed)
+    play(edit party, 0.25, seed)
+    if party.ending == Ending.ring_closed { wins += 1 }
+    if party.earns_rosette() { rosettes += 1 }
+  }
+
+  expect wins >= 38 and (ball != :royal or rosettes <= 2)
+}
+
+test "someone who chooses among the gold gazes earns the rosette on 19 nights in 20" {
+  set_time_limit(4m)
+  ball = each(Ball.all)
+  var rosettes = 0
+  for seed in 0..40 {
+    var party = Party(ball, seed)
+    play(edit party, 0.25, seed, is_choosy: true)
+    if party.earns_rosette() { rosettes += 1 }
+  }
+
+  expect rosettes >= 38
 }
 
 test "someone with quick reactions can close the ring at every ball" {
@@ -48,15 +91,21 @@ test "pressing without looking doesn't win" {
 
 // While everyone is wanted, it's chance whom he hurries past. The next test has only one to find.
 test "left alone, the waiter laps the room, and doesn't stay with the same few guests" {
-  var party = Party(:soiree, each(0..3)), offered = Set<Int>(), turned = 0.0
-  var before = party.floor.waiter.position.angle()
-  while goes_on(edit party) {
-    turned += turn_toward(before, party.floor.waiter.position.angle(), pi) - before
-    before = party.floor.waiter.position.angle()
-    if party.rounds.guest_at_tray() is some(guest) { offered.add(guest) }
+  var laps = List<F64>()
+  for seed in 0..3 {
+    var party = Party(:soiree, seed), offered = Set<Int>(), turned = 0.0
+    var before = party.floor.waiter.position.angle()
+    while goes_on(edit party) {
+      turned += turn_toward(before, party.floor.waiter.position.angle(), pi) - before
+      before = party.floor.waiter.position.angle()
+      if party.rounds.guest_at_tray() is some(guest) { offered.add(guest) }
+    }
+
+    expect offered.size >= 5
+    laps.push(turned / tau)
   }
 
-  expect offered.size >= 5 and turned > 2.0 * tau
+  expect laps.sum() / 3.0 > 2.0 and laps.all(count => count > 1.9)
 }
 
 test "he comes back for a guest who's been left courting something" {
@@ -105,4 +154,63 @@ test "nobody has to wait half a minute for a good moment that's long enough to t
     expect_all_in_the_room(party.floor)
     expect party.seconds - (party.splashes.last()?.seconds else 0.0) < 30.0
   }
+}
+
+// Lets the party run until the guest at the tray has looked at `thing` for so many seconds, and
+// says how long that look lasts in all.
+fn time_a_look(edit party: Party, guest: Int, thing: Thing, at_least: F64) -> F64 {
+  var seconds = 0.0
+  while goes_on(edit party) {
+    if party.rounds.guest_at_tray() == guest and party.floor.first_in_sight(guest) == thing {
+      seconds += step_seconds
+    } else if seconds >= at_least {
+      return seconds
+    } else {
+      seconds = 0.0
+    }
+  }
+
+  panic("dawn came first")
+}
+
+test "he stops again for a guest who adores the wrong one, whose eye rests on the right one" {
+  var party = Party(:vicarage, each(0..12))
+  (a, b) = (lettered(party, 'A'), lettered(party, 'B'))
+  arrange_all(edit party, "AC")
+  expect party.good_matches[a].is_empty()
+  let_pass(edit party, 5)
+  while party.rounds.guest_at_tray() == a { party.step() }
+  expect time_a_look(edit party, a, :guest(b), 0.1).is_near(1.6, 0.05)
+}
+
+test "at every ball, an eye rests on the intended for two glances, and on other gold for one" {
+  ball = each(Ball.all)
+  is_admirer = each(true, false)
+  var party = Party(ball, each(0..3))
+  while goes_on(edit party) {
+    guest = party.rounds.guest_at_tray() else continue
+    beloved = intended(party.wishes, guest)
+    if (beloved is not none) != is_admirer { continue }
+    look =
+      time_a_look(edit party, guest, :guest(beloved else party.good_matches[guest][0]), ball.glance)
+
+    // It takes a moment more for the eye to slide off them.
+    expect -0.02 <= look - (if is_admirer { 2.0 } else { 1.0 }) * ball.glance <= 0.15
+    return
+  }
+
+  panic("he never stopped for such a guest")
+}
+
+test "with no gold gaze to offer, he stops only for one who adores their enemy or the wrong guest" {
+  (splashes, wanted) = each(("AB CD", "C"), ("AB DC", "D"), ("AE CF", "A"), ("AB CE", ""))
+  var party = Party(:soiree, each(0..3)), offered = Set<Int>()
+  arrange_all(edit party, splashes)
+  while goes_on(edit party) {
+    if party.rounds.guest_at_tray() is some(guest) and party.good_matches[guest].is_empty() {
+      offered.add(guest)
+    }
+  }
+
+  expect offered == Set.of(wanted.bytes.map(letter => lettered(party, letter)))
 }

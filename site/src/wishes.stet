@@ -67,3 +67,16 @@ fn read_off(ring: [Int], ball: Ball, i: Int) -> Wish {
   place = ball.matches + i
   Wish { kind: :feud, first: ring[place], second: ring[place + ball.feuds + 1] }
 }
+
+// Finds the one that a guest is wished to adore.
+pub fn intended(wishes: [Wish], guest: Int) -> Int? {
+  wishes.first_where(wish => wish.kind == :love_match and wish.first == guest)?.second
+}
+
+// Says whether a guest should adore someone and doesn't, or adores their enemy.
+pub fn is_wayward(wishes: [Wish], hearts: Hearts, guest: Int) -> Bool {
+  wishes.any(wish => match wish.kind {
+    :love_match => wish.first == guest and not wish.is_granted(hearts)
+    :feud => wish.names(guest) and hearts.sweetheart(guest) is some(other) and wish.names(other)
+  })
+}
