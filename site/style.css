@@ -9,6 +9,7 @@
   --rose: #ff5d9e;
   --cream: #fff6e6;
   --blue: #b5d2ff;
+  --mint: #8ff0bc;
   --faded: #cdb3c6;
   --font-sans: "Iowan Old Style", "Palatino Linotype", Palatino, Georgia, "Liberation Serif", serif;
   --font-heading: var(--font-sans);

@@ -3,6 +3,7 @@ import widgets/shortcuts
 import ./ballroom { Ballroom }
 import ./band { SoundButton }
 import ./game
+import ./greeting { Greeting }
 import ./hud { Controls, DanceCard, Scores, Verdict }
 import ./interval { Interval }
 import ./invitation { Invitation }
@@ -77,6 +78,7 @@ view Page() {
       if game.party.ending is some(ending) { <Verdict ending={ending}/> } else { <Controls/> }
       <DanceCard/>
     }
+    if game.phase == :greeting { <Greeting/> }
     if game.phase == :paused { <Interval/> }
     if game.phase == :morning { <Paper/> }
   </main>

@@ -2,12 +2,20 @@ import test_tabs { BrowserTab, becomes_true, css, open_blank_tab, open_tab, wait
 
 with test_tabs
 
-fn text_of(tab: BrowserTab, selector: Str) -> Text { tab.texts(css(selector)).join("|") }
+pub fn text_of(tab: BrowserTab, selector: Str) -> Text { tab.texts(css(selector)).join("|") }
+
+// Gives the hostess's card a moment, and then starts play.
+pub fn leave_card(tab: BrowserTab) {
+  wait(500ms)
+  expect tab.is_visible("Very good, madam")
+  tab.press("space")
+}
 
 fn start_ball(address: Str = "/") -> BrowserTab {
   tab = open_tab(address)
   tab.set_frame_rate(10)
   tab.click("Play The Vicarage Hop")
+  leave_card(tab)
   wait(500ms)
   tab
 }
@@ -30,9 +38,9 @@ test "a splash does what the words beside the button said that it would" {
   for drops in reverse 5..10 {
     wait(1300ms)
     (guest, seen) = (text_of(tab, "#nearest"), text_of(tab, "#seen"))
-    before = tab.texts(css(".dance-card li"))
+    before = tab.texts(css(".guests li"))
     tab.press("space")
-    for i, row in tab.texts(css(".dance-card li")) {
+    for i, row in tab.texts(css(".guests li")) {
       if row.starts_with(guest) {
         expect row.lower_ascii() == "{guest} adores {seen}".lower_ascii()
       } else {
@@ -90,12 +98,15 @@ fn spend_the_potion(tab: BrowserTab) {
   wait(4s)
 }
 
-test "a double click on Play doesn't spill a drop" {
+test "a double click on Play doesn't skip the card, and one on the card doesn't spill a drop" {
   tab = open_tab("/")
   tab.click(css(".ball", showing: "The Royal Ball"))
+  tab.click("Very good, madam")
+  wait(500ms)
+  tab.click("Very good, madam")
   tab.click(css("#ballroom"))
   expect text_of(tab, "h1") == "The Royal Ball" and text_of(tab, "#drops") == "18 drops"
-  expect tab.count(css(".dance-card li", showing: "is unattached")) == 12
+  expect tab.count(css(".guests li", showing: "is unattached")) == 12
 }
 
 test "a win is reported in the paper, which leads on to the next ball" {
@@ -105,7 +116,7 @@ test "a win is reported in the paper, which leads on to the next ball" {
   expect text_of(tab, ".paper h2") == "Love goes round at the vicarage"
 
   // The paper and the dance card name the same beloved for each guest.
-  (names, crushes) = (tab.texts(css(".dance-card b")), tab.texts(css(".dance-card span")))
+  (names, crushes) = (tab.texts(css(".guests b")), tab.texts(css(".guests span")))
   stories = tab.texts(css(".notices li"))
   expect stories.size == 4 and tab.count(css(".notices .in-ring")) == 4
   for i, name in names {
@@ -164,6 +175,7 @@ test "the largest ball's paper has a notice for all twelve, with each thing that
   tab = open_tab("/?seed=1")
   tab.set_frame_rate(10)
   tab.click(css(".ball", showing: "The Royal Ball"))
+  leave_card(tab)
   var splashes = List<(Text, Text)>()
   for _ in 0..18 {
     wait(500ms)
@@ -173,7 +185,7 @@ test "the largest ball's paper has a notice for all twelve, with each thing that
 
   wait(4s)
   (names, stories) = (tab.texts(css(".notices b")), tab.texts(css(".notices li")))
-  expect names.size == 12 and names.sorted() == tab.texts(css(".dance-card b")).sorted()
+  expect names.size == 12 and names.sorted() == tab.texts(css(".guests b")).sorted()
   for i, name in names {
     seen = splashes.filter(((guest, _)) => guest == name).map(((_, thing)) => thing)
     expect seen.all(thing => stories[i].lower_ascii().contains(thing))
@@ -204,6 +216,7 @@ test "a win at a later ball is remembered under that ball" {
   tab = open_tab("/?seed=1")
   tab.set_frame_rate(10)
   tab.click(css(".ball", showing: "The Rose Soirée"))
+  leave_card(tab)
   wait(500ms)
   for _ in 0..6 { make_a_match(tab) }
   tab.reload()
@@ -314,6 +327,7 @@ test "going to another tab pauses the game, and it can be started again or left"
   tab.show()
   expect text_of(tab, "#time") == "1:30"
   tab.click("Start this ball again")
+  leave_card(tab)
   expect text_of(tab, "#drops") == "10 drops" and tab.count(css(".smitten, .lovelorn")) == 0
   tab.click("Pause")
   tab.click("Leave the ball")
@@ -327,6 +341,7 @@ test "the sound can be turned off, and stays off" {
   expect text_of(tab, "#drops") == "9 drops"
   tab.reload()
   tab.click("Play The Vicarage Hop")
+  leave_card(tab)
   expect tab.is_visible("Turn sound on")
   tab.press("m")
   expect tab.is_visible("Turn sound off")
@@ -334,12 +349,12 @@ test "the sound can be turned off, and stays off" {
   expect tab.is_visible("Turn sound on")
 }
 
-fn open_on_phone(width: Int, height: Int) -> BrowserTab {
+pub fn open_on_phone(width: Int, height: Int, address: Str = "/") -> BrowserTab {
   tab = open_blank_tab()
   tab.add_touch_screen()
   tab.resize(width, height)
   tab.set_frame_rate(10)
-  tab.visit("/")
+  tab.visit(address)
   tab
 }
 
@@ -348,6 +363,8 @@ test "on a phone, the scores and the button are both in view, and a tap pours on
   tab = open_on_phone(width, height)
   expect not tab.overflows_horizontally(css("html"))
   tab.tap(css(".ball", showing: "The Royal Ball"))
+  wait(500ms)
+  tab.tap("Very good, madam")
   wait(500ms)
   button = tab.bounding_box("Splash")
   expect tab.bounding_box(css("h1")).y >= 0.0 and button.y + button.height <= F64(height)
@@ -360,6 +377,8 @@ test "on a phone, the scores and the button are both in view, and a tap pours on
 fn start_on_phone() -> BrowserTab {
   tab = open_on_phone(390, 664)
   tab.tap("Play The Vicarage Hop")
+  wait(500ms)
+  tab.tap("Very good, madam")
   wait(500ms)
   tab
 }
@@ -429,7 +448,7 @@ test "a couple is a ring of two, a hanger-on doesn't count, and a new splash bre
   expect tab.texts(css(".in-ring b")) == ["The Widow Thrice", "Mr. Dactyl"]
   splash_when(tab, "The Widow Thrice", "The coat rack")
   expect text_of(tab, "#ring") == "0 of 4" and text_of(tab, "#chain") == "3"
-  expect tab.texts(css(".dance-card span"))
+  expect tab.texts(css(".guests span"))
     == ["adores the coat rack", "adores Mr. Dactyl", "adores the Widow Thrice", "is unattached"]
 }
 

@@ -1,5 +1,6 @@
 // These run a twin of the page's party, and read the canvas at the places where things should be.
 import test_tabs { BrowserTab, TestColor, becomes_true, css, open_tab, wait }
+import ./app { leave_card }
 import ./art/camera { Camera }
 import ./demo
 import ./party { Party }
@@ -16,6 +17,7 @@ fn open_twins() -> Twins {
   tab.set_reduced_motion(true)
   tab.set_frame_rate(10)
   tab.click("Play The Vicarage Hop")
+  leave_card(tab)
   var twins = Twins { tab, party: Party(:vicarage, 1) }
   for _ in 0..5 { twins.next_frame() }
   twins
@@ -240,6 +242,7 @@ test "however play began, the room that's on show is the party as it stands" {
 
   for button in way_in {
     twins.tab.press_in(button, "enter")
+    if twins.tab.is_visible("Very good, madam") { leave_card(twins.tab) }
     wait(300ms)
   }
 

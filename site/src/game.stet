@@ -9,8 +9,9 @@ import ./party { Ending, Party }
 import ./season { Ball }
 import ./sound
 
-// While the invitation is showing, the party behind it plays itself.
-pub type Phase = inviting | playing | paused | morning
+// While the invitation is showing, the party behind it plays itself. Each night opens with a
+// greeting, which is the hostess's card.
+pub type Phase = inviting | greeting | playing | paused | morning
 
 pub var phase = Phase.inviting
 pub var party = demo.new_party(new_seed())
@@ -30,6 +31,12 @@ fn new_seed() -> Int { router.query("seed")?.to_int() else Random.below(1_000_00
 pub fn start(ball: Ball) {
   sound.wake()
   open_room(Party(ball, new_seed()))
+  @phase = :greeting
+  settle()
+}
+
+pub fn go_on() {
+  if @phase != :greeting or settle.running { return }
   @phase = :playing
   settle()
 }
@@ -62,7 +69,8 @@ fn open_room(take fresh: Party) {
   @encore_seconds = 0.0
 }
 
-// No splash counts while this runs, or the second half of a double click would spill a drop.
+// No press counts while this runs, or the second half of a double click would spill a drop, or
+// throw away the hostess's card.
 action settle() {
   restart if running
 
@@ -82,7 +90,7 @@ pub fn splash() {
 
 // Moves the party on by the milliseconds since the last frame.
 pub fn keep_time(gap: F64) {
-  if @phase is :paused | :morning { return }
+  if @phase is :greeting | :paused | :morning { return }
 
   // A hidden tab gets no frames, so a long gap counts as a short one.
   @owed_seconds += min(gap, 100.0) / 1000.0

@@ -57,7 +57,7 @@ dt, small, h2 {
 
 .dance-card { position: relative; grid-area: side; padding: 1rem 1.25rem 1rem 0.5rem; overflow-y: auto }
 .dance-card h2 { margin: 0 0 0.6rem }
-.dance-card ul { display: grid; gap: 0.4rem; margin: 0; padding: 0; list-style: none }
+.dance-card ul { display: grid; gap: 0.4rem; margin: 0.6rem 0 0; padding: 0; list-style: none }
 
 .dance-card li {
   display: grid;
@@ -70,6 +70,10 @@ dt, small, h2 {
   line-height: 1.25;
   background: rgb(255 255 255 / 0.07);
 }
+
+/* A large party closes up, to leave room for the wishes. */
+.guests:has(li:nth-child(9)) { gap: 0.15rem }
+.guests:has(li:nth-child(9)) li { --portrait-size: 1.75rem; padding-block: 0.05rem; font-size: 0.75rem; line-height: 1.15 }
 
 .dance-card span { font-style: italic; color: var(--faded) }
 .dance-card .smitten { color: #ffa3c8 }

@@ -3,6 +3,7 @@ import ./game
 import ./matchmaking
 import ./party { Ending }
 import ./portrait { Portrait }
+import ./wish_list { WishList }
 import ./words { capitalized, minutes_and_seconds, name_of }
 
 pub view Scores() {
@@ -56,7 +57,7 @@ pub view Controls() {
     // key's.
     <button
       id="splash"
-      autofocus
+      autofocus={game.phase != :greeting}
       on.pointerdown={if event.button == 0 { game.splash() }}
       on.click={if event.click_count == 0 { game.splash() }}
     >
@@ -81,7 +82,8 @@ pub view DanceCard() {
         "{capitalized(game.party.roster[splash.guest].name)} falls for {name_of(game.party, splash.thing)}."
       }
     </p>
-    <ul>
+    <WishList/>
+    <ul class="guests">
       for guest, character in game.party.roster key guest {
         <li class.in-ring={@ring.has(guest)}>
           <Portrait character={character}/>

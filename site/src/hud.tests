@@ -1,4 +1,5 @@
 import test_tabs { BrowserTab, becomes_true, css, open_tab }
+import ./app { leave_card }
 
 with test_tabs
 
@@ -7,6 +8,7 @@ fn show_longest_names() -> BrowserTab {
   tab = open_tab("/?seed=207")
   tab.set_frame_rate(10)
   tab.click(css(".ball", showing: "The Regimental Ball"))
+  leave_card(tab)
   expect becomes_true(
     5s,
     () => tab.texts(css("#nearest, #seen")) == ["The Duchess of Crumb", "The grandfather clock"],

@@ -3,6 +3,7 @@ import widgets/shortcuts { KeyCaps }
 import ./game
 import ./keys
 import ./sound
+import ./wish_list { WishList }
 
 // Keys don't leave a dialog, so it has to hear the ones that it lists for itself.
 fn press_key(event: KeyEvent) {
@@ -22,6 +23,7 @@ pub view Interval() {
   >
     <h2>"The band takes a breather"</h2>
     <p>"Splash when the gaze turns gold. Only a closed loop counts toward the ring."</p>
+    <WishList/>
     <button class="primary" autofocus on.click={game.resume()}>"Carry on"</button>
     <button on.click={game.start(game.party.ball)}>"Start this ball again"</button>
     <button on.click={game.show_invitation()}>"Leave the ball"</button>

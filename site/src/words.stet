@@ -1,6 +1,8 @@
 // What things are called, on the page and in the paper.
 import ./party { Party }
+import ./season { Ball }
 import ./things { Thing }
+import ./wishes { Wish }
 
 pub fn name_of(party: Party, thing: Thing) -> Text {
   match thing {
@@ -8,6 +10,22 @@ pub fn name_of(party: Party, thing: Thing) -> Text {
     :prop(prop) => prop.title
     :waiter => "the waiter"
     :wallpaper => "the wallpaper"
+  }
+}
+
+pub table hostess(ball: Ball) -> Str {
+  :vicarage   => "the vicar's wife"
+  :soiree     => "Lady Trellis"
+  :regimental => "the General's mother"
+  :winter     => "Countess Hoarfrost"
+  :royal      => "the Queen"
+}
+
+pub fn wording(party: Party, wish: Wish) -> Text {
+  (first, second) = (party.roster[wish.first].name, party.roster[wish.second].name)
+  match wish.kind {
+    :love_match => "{capitalized(first)} must adore {second}"
+    :feud => "Keep {first} and {second} apart"
   }
 }
 
