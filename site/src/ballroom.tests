@@ -4,6 +4,7 @@ import ./app { leave_card }
 import ./art/camera { Camera }
 import ./demo
 import ./party { Party }
+import ./season { Ball }
 import ./things { Thing }
 import ./vector { Vector }
 import ./words { capitalized, name_of }
@@ -12,13 +13,13 @@ with test_tabs
 
 type Twins { tab: BrowserTab, party: Party }
 
-fn open_twins() -> Twins {
-  tab = open_tab("/?seed=1")
+fn open_twins(ball: Ball = :vicarage, seed: Int = 1) -> Twins {
+  tab = open_tab("/?seed={seed}")
   tab.set_reduced_motion(true)
   tab.set_frame_rate(10)
-  tab.click("Play The Vicarage Hop")
+  tab.click(css(".ball", showing: ball.title))
   leave_card(tab)
-  var twins = Twins { tab, party: Party(:vicarage, 1) }
+  var twins = Twins { tab, party: Party(ball, seed) }
   for _ in 0..5 { twins.next_frame() }
   twins
 }
@@ -90,9 +91,10 @@ fn Twins.expect_ribbons(edit self, guests: [Int], color: Str) {
 
 fn hex(color: TestColor) -> Text { "#{color.r.hex(2)}{color.g.hex(2)}{color.b.hex(2)}" }
 
+// This reads a sleeve, since a badge or a gold heart may cover the rest.
 fn Twins.expect_guests_in_place(self) {
   for guest, character in @party.roster {
-    expect hex(@color_at(@place(guest) + Vector { x: -7.0 }, height: 17.0)) == character.color
+    expect hex(@color_at(@place(guest) + Vector { x: 10.0 }, height: 26.0)) == character.color
   }
 }
 
@@ -190,13 +192,51 @@ test "the ribbon of a guest who trails after the ring stays pink" {
   twins.expect_ribbons([2], "#ff5d9e")
 }
 
-test "the good match that's in sight has a gold heart overhead" {
+// Finds where the middle of a guest's gold heart is, at a height of 14.
+fn Twins.heart_place(self, guest: Int) -> Vector {
+  @place(guest)
+    + Vector { x: if @party.wishes.any(wish => wish.names(guest)) { 16.0 } else { 0.0 } }
+}
+
+test "both guests of a wish wear its badge, in the shape of their part in it" {
+  set_time_limit(2m)
+  var twins = open_twins(ball: :royal, seed: 3)
+  for _ in 0..20 { twins.next_frame() }
+
+  // Admiral Fathom must adore the Widow Thrice, and Professor Ibid has a feud. Only an arrow fills
+  // its corner.
+  for (guest, ground, is_arrow) in [
+    (6, "#ffc2de", true), (0, "#ffc2de", false), (8, "#2a1526", false),
+  ] {
+    middle = twins.place(guest) + Vector { x: -7.0 }
+    expect hex(twins.color_at(middle + Vector { x: -7.5 }, height: 14.0)) == ground
+    expect (hex(twins.color_at(middle + Vector { x: -11.5 }, height: 22.0)) == ground) == is_arrow
+  }
+}
+
+test "in a crowd, no gold heart or badge is painted over a face" {
+  set_time_limit(2m)
+  var twins = open_twins(ball: :royal, seed: 3)
+  favors = ["#ffd640", "#ffc2de", "#a8f0d4", "#bcd8ff", "#e0c4ff"]
+  twins.wait_for("a good moment", party => party.is_good_moment())
+  for _ in 0..6 {
+    for guest in 0..12 {
+      for height in [35.0, 45.0] {
+        expect not favors.has(hex(twins.color_at(twins.place(guest), height: height)))
+      }
+    }
+
+    for _ in 0..4 { twins.next_frame() }
+  }
+}
+
+test "the good match that's in sight wears a gold heart" {
   set_time_limit(2m)
   var twins = open_twins()
   twins.wait_for("a good moment", party => party.is_good_moment())
   :guest(seen) = twins.party.floor.first_in_sight(twins.party.floor.nearest_guest())
     else panic("a good match is a guest")
-  expect hex(twins.color_at(twins.place(seen), height: 86.0)) == "#ffd640"
+  expect hex(twins.color_at(twins.heart_place(seen), height: 14.0)) == "#ffd640"
 }
 
 test "after a pause, the room shows a good match as soon as the words do" {
@@ -213,10 +253,11 @@ test "after a pause, the room shows a good match as soon as the words do" {
     for _ in 0..6 { twins.party.step() }
   }
 
-  // The heart over a good match swells as the gaze reaches them, and only then covers this spot.
+  // The heart on a good match swells as the gaze reaches them, and only then covers this spot.
   :guest(seen) = twins.party.floor.first_in_sight(twins.party.floor.nearest_guest())
     else panic("a good match is a guest")
-  expect hex(twins.color_at(twins.place(seen) + Vector { x: 11.0 }, height: 91.0)) == "#ffd640"
+  expect hex(twins.color_at(twins.heart_place(seen) + Vector { x: 11.0 }, height: 21.0))
+    == "#ffd640"
 }
 
 // Reads the colors along the path that the waiter takes as a ball opens.

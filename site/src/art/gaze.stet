@@ -5,9 +5,9 @@ import ../floor { floor_radius }
 import ../party { Party }
 import ../vector { Vector }
 import ./camera { Camera }
-import ./pen { Pen, at, cream, heart_outline, ink, line, shape }
+import ./pen { Pen, at, line, shape }
 
-const good_tint = "255 214 64"
+pub const good_tint = "255 214 64"
 const other_tint = "200 220 255"
 
 // The beam lies on the floor, so it's drawn before anything that stands there. Its arrow is drawn
@@ -61,23 +61,4 @@ fn spotlight(pen: Pen, tint: Str, center: Vector, radius: F64) {
   pen.stroke_style = "rgb({tint})"
   pen.line_width = 4
   pen.stroke()
-}
-
-// Hangs a gold heart over each good match, so that the player can see the moment coming.
-pub fn draw_hopefuls(pen: Pen, camera: Camera, party: Party) {
-  guest = party.rounds.guest_at_tray() else return
-  seen = party.floor.first_in_sight(guest)
-  for hopeful in party.good_matches[guest] {
-    is_seen = seen == :guest(hopeful)
-    height = 86.0 + 2.5 * (party.seconds * 4.0 + F64(hopeful)).sin()
-    at(
-      pen,
-      camera.project(party.floor.guests[hopeful].position, height: height),
-      () => {
-        line(pen, if is_seen { cream } else { ink }, 4.0, heart_outline)
-        shape(pen, "rgb({good_tint})", heart_outline)
-      },
-      size: if is_seen { 1.45 } else { 0.7 },
-    )
-  }
 }

@@ -4,6 +4,7 @@ import ../matchmaking { admirer_count }
 import ../party { Party }
 import ../things { Thing }
 import ./camera { Camera }
+import ./favors
 import ./flourishes
 import ./gaze
 import ./pen { Pen, at }
@@ -25,11 +26,7 @@ pub fn draw_scene(pen: Pen, party: Party, is_still: Bool) {
   if party.ending is none { gaze.draw_beam(pen, camera, party) }
   ribbons.draw_ribbons(pen, camera, party)
   draw_company(pen, camera, party)
-  if party.ending is none {
-    gaze.draw_beam(pen, camera, party, is_overlay: true)
-    gaze.draw_hopefuls(pen, camera, party)
-  }
-
+  if party.ending is none { gaze.draw_beam(pen, camera, party, is_overlay: true) }
   flourishes.draw_flourishes(pen, camera, party, is_still)
 }
 
@@ -46,6 +43,7 @@ fn draw_thing(pen: Pen, party: Party, thing: Thing) {
     :guest(guest) => {
       person = party.floor.guests[guest]
       people.draw_guest(pen, party.roster[guest], person, mood_of(party, guest), party.seconds)
+      favors.draw_favors(pen, party, guest)
     }
     :waiter => {
       fullness = F64(party.drops_left()) / F64(party.ball.drops)
