@@ -7,6 +7,7 @@ import ./party { Party }
 import ./season { Ball }
 import ./things { Thing }
 import ./vector { Vector }
+import ./wishes { Effect }
 import ./words { capitalized, name_of }
 
 with test_tabs
@@ -122,11 +123,30 @@ test "the gaze is drawn the way that the nearest guest faces, and is gold for a 
     party => party.is_good_moment() == is_good and bare_arrowhead(party) is not none,
   )
   arrowhead = bare_arrowhead(twins.party) else panic("it was there a moment ago")
-  (red, green, blue) = if is_good { (255, 214, 64) } else { (200, 220, 255) }
+  expect is_painted(
+    twins.color_at(arrowhead),
+    if is_good { (255, 214, 64) } else { (200, 220, 255) },
+  )
+}
 
-  // The arrow is painted a second time, faintly, and that blend can round down by one.
-  color = twins.color_at(arrowhead)
-  expect [red - color.r, green - color.g, blue - color.b].all(gap => 0 <= gap <= 1)
+// The arrow is painted a second time, faintly, and that blend can round down by one.
+fn is_painted(color: TestColor, paint: (Int, Int, Int)) -> Bool {
+  [paint.0 - color.r, paint.1 - color.g, paint.2 - color.b].all(gap => 0 <= gap <= 1)
+}
+
+test "a gaze that would grant a wish carries a tick, and one that would spoil it a cross" {
+  set_time_limit(3m)
+  (effect, ground) = each((Effect.grants, (143, 240, 188)), (Effect.spoils, (208, 31, 60)))
+  var twins = if effect == :grants { open_twins() } else { open_twins(ball: :soiree, seed: 33) }
+  twins.wait_for("a wish at stake", party => party.wish_at_stake() == effect)
+  (floor, guest) = (twins.party.floor, twins.party.floor.nearest_guest())
+  length = floor.sight_distance(guest, floor.first_in_sight(guest)) else panic("it's on a guest")
+  middle = twins.place(guest) + Vector.polar(floor.guests[guest].facing, (length + 19.0) / 2.0)
+  expect is_painted(twins.color_at(middle, height: 11.0), ground)
+
+  // A cross covers this spot, and a tick doesn't.
+  expect is_painted(twins.color_at(middle + Vector { x: -3.0 }, height: 3.0), ground)
+    == (effect == :grants)
 }
 
 // Finds the head of the gaze's arrow, if it's holding still and nobody stands in front of it.

@@ -21,10 +21,27 @@ dt, small, h2 {
   user-select: none;
 }
 
-.controls p { display: grid; margin: 0; font-size: 1.2rem; line-height: 1.25; white-space: nowrap }
+.controls p { position: relative; display: grid; margin: 0; font-size: 1.2rem; line-height: 1.25; white-space: nowrap }
 .controls p:first-child { text-align: right; color: #ffa3c8 }
 .controls p:last-child { color: var(--blue) }
 .controls.good p:last-child, .controls.good p:last-child small { color: var(--gold) }
+
+/* This sits above the other words, so that nothing moves as it comes and goes. */
+#stake {
+  position: absolute;
+  bottom: 100%;
+  display: flex;
+  align-items: center;
+  gap: 0.2em;
+  padding: 0 0.5em 0 0.35em;
+  border-radius: 1em;
+  font-size: min(0.95rem, 4vw);
+  line-height: 1.3;
+  pointer-events: none;
+}
+
+#stake.grants { color: var(--night); background: var(--mint) }
+#stake.spoils { color: white; background: #d01f3c }
 
 #splash {
   height: 3.2rem;
@@ -99,6 +116,7 @@ dt, small, h2 {
   .scores dd { font-size: 1rem }
   .controls { grid-template-columns: minmax(0, 1fr); align-content: center; padding: 0 0.75rem 0 0 }
   .controls p, .controls p:first-child { font-size: 1.05rem; text-align: center }
+  #stake { left: 50%; translate: -50% }
   .verdict { height: auto; text-align: center }
   .dance-card { display: none }
 }

@@ -1,4 +1,5 @@
 // What surrounds the ballroom during play: the scores, the button and the dance card.
+import icons { Icon }
 import ./game
 import ./matchmaking
 import ./party { Ending }
@@ -47,6 +48,7 @@ pub view Controls() {
   live guest = game.party.floor.nearest_guest()
   live seen = game.party.floor.first_in_sight(@guest)
   live is_good = game.party.is_good_moment()
+  live stake = game.party.wish_at_stake()
 
   <div class="controls" class.good={@is_good}>
     <p>
@@ -68,6 +70,12 @@ pub view Controls() {
         if @is_good { "Sees a good match" } else { "Is looking at" }
       </small>
       <span id="seen">{capitalized(name_of(game.party, @seen))}</span>
+      if @stake is some(effect) {
+        <strong id="stake" class={effect.name}>
+          <Icon name={if effect == :grants { icons.check } else { icons.x }}/>
+          if effect == :grants { "Would grant a wish" } else { "Would spoil a wish" }
+        </strong>
+      }
     </p>
   </div>
 }

@@ -49,3 +49,19 @@ test "in a window of any shape, the room, the scores and the controls are in vie
 
   expect misfits == []
 }
+
+test "in a window of any shape, the word on a wish is in view, and hides no other" {
+  set_time_limit(2m)
+  tab = open_tab("/?seed=1")
+  tab.set_frame_rate(10)
+  tab.click("Play The Vicarage Hop")
+  leave_card(tab)
+  expect becomes_true(5s, () => tab.is_visible(css("#stake")))
+  for (width, height) in [(320, 568), (390, 664), (560, 320), (800, 380), (640, 600), (1000, 720)] {
+    tab.resize(width, height)
+    stake = tab.bounding_box(css("#stake"))
+    expect stake.x >= 0.0 and stake.x + stake.width <= F64(width) and stake.y >= 0.0
+    others = tab.bounding_boxes(css(".controls small, #nearest, #seen, #splash, .dance-card"))
+    expect not others.any(other => other.overlaps(stake))
+  }
+}

@@ -11,7 +11,7 @@ import ./season { Ball }
 import ./things { Thing }
 import ./vector { Vector }
 import ./waiter { Rounds }
-import ./wishes { Wish }
+import ./wishes { Effect, Wish }
 
 pub data Splash { guest: Int, thing: Thing, seconds: F64 }
 pub type Ending = ring_closed | potion_spent | dawn
@@ -110,6 +110,18 @@ pub fn Party.is_good_moment(self) -> Bool {
   @floor.first_in_sight(guest) is :guest(other) and @good_matches[guest].has(other)
 }
 
+// Says what splashing the guest at the tray would do for the hostess, whether or not it's a good
+// moment.
+pub fn Party.wish_at_stake(self) -> Effect? {
+  guest = @floor.nearest_guest()
+  if @rounds.guest_at_tray() != guest { return none }
+  wish = try @wishes.first_where(wish => wish.names(guest))
+  var after = copy @hearts
+  after.fall_for(guest, @floor.first_in_sight(guest))
+  if wish.is_granted(after) == wish.is_granted(@hearts) { return none }
+  if wish.is_granted(after) { :grants } else { :spoils }
+}
+
 // Splashes the guest who's nearest the waiter. Once the night is over, it does nothing.
 pub fn Party.splash(edit self) -> Splash? {
   claim (result is none) == (old @ending is not none)
@@ -137,6 +149,14 @@ pub fn Party.splash(edit self) -> Splash? {
   claim if result is some(splash) { identical(@splashes, old @splashes + [splash]) }
   claim if result is not none and old @is_good_moment() {
     matchmaking.splashes_needed(@hearts) < matchmaking.splashes_needed(old @hearts)
+  }
+
+  // For the guest at the tray, what was said of the wishes is just what comes about.
+  claim if result is some(splash) and old @rounds.guest_at_tray() == splash.guest {
+    (old @wish_at_stake() == Effect.grants)
+        == wishes.is_newly_granted(@wishes, old @hearts, @hearts)
+      and (old @wish_at_stake() == Effect.spoils)
+        == wishes.is_newly_granted(@wishes, @hearts, old @hearts)
   }
 
   if @ending is not none { return none }

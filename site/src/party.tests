@@ -148,3 +148,16 @@ test "the rosette takes a closed ring and every wish, however many drops are was
   expect granted(party) == wishes_granted
   expect party.rating() == rating and party.earns_rosette() == has_rosette
 }
+
+test "a splash at the tray grants or spoils a wish just when that was said" {
+  var party = Party(each(Ball.all), each(0..4))
+  while goes_on(edit party) and party.seconds < 40.0 {
+    var after = copy party
+    splash = after.splash() else break
+    gain = granted(after).count(is_so => is_so) - granted(party).count(is_so => is_so)
+    is_at_tray = party.rounds.guest_at_tray() == splash.guest
+    expect (party.wish_at_stake() == Effect.grants) == (is_at_tray and gain > 0)
+    expect (party.wish_at_stake() == Effect.spoils) == (is_at_tray and gain < 0)
+    if party.is_good_moment() { party = after }
+  }
+}

@@ -80,3 +80,10 @@ pub fn is_wayward(wishes: [Wish], hearts: Hearts, guest: Int) -> Bool {
     :feud => wish.names(guest) and hearts.sweetheart(guest) is some(other) and wish.names(other)
   })
 }
+
+// What a change of heart does for the hostess.
+pub type Effect = grants | spoils
+
+pub spec fn is_newly_granted(wishes: [Wish], before: Hearts, after: Hearts) -> Bool {
+  any wish in wishes { not wish.is_granted(before) and wish.is_granted(after) }
+}

@@ -1,14 +1,23 @@
 // Shows what a splash would do: who's nearest the waiter, and what they're looking at.
 import browser
 import math { tau }
-import ../floor { floor_radius }
+import ../floor { floor_radius, person_radius }
 import ../party { Party }
 import ../vector { Vector }
+import ../wishes { Effect }
 import ./camera { Camera }
-import ./pen { Pen, at, line, shape }
+import ./pen { Pen, at, dot, ink, line, shape }
 
 pub const good_tint = "255 214 64"
 const other_tint = "200 220 255"
+
+// A gaze with a wish at stake carries a tick or a cross, and is gold or not just as it would be.
+data Sign { ground: Literal, lettering: Literal, mark: Literal }
+
+table sign(effect: Effect) -> Sign {
+  :grants => Sign { ground: "#8ff0bc", lettering: ink, mark: "M-8 1-3 7 8-6" }
+  :spoils => Sign { ground: "#d01f3c", lettering: "#ffffff", mark: "M-6-6 6 6M6-6-6 6" }
+}
 
 // The beam lies on the floor, so it's drawn before anything that stands there. Its arrow is drawn
 // again afterward with `is_overlay`, faintly, so that a crowd can't hide it.
@@ -37,7 +46,18 @@ pub fn draw_beam(pen: Pen, camera: Camera, party: Party, is_overlay: Bool = fals
   }
 
   at(pen, viewer.position, () => draw_arrow(pen, tint, length, is_good), lean: viewer.facing)
+  if party.wish_at_stake() is some(effect) {
+    middle = viewer.position + Vector.polar(viewer.facing, (length + person_radius) / 2.0)
+    pen.scale(1.0, 1.0 / camera.tilt)
+    at(pen, camera.project(middle), () => draw_sign(pen, sign(effect)))
+  }
+
   pen.restore()
+}
+
+fn draw_sign(pen: Pen, shown: Sign) {
+  dot(pen, shown.ground, 0.0, 0.0, 17.0)
+  line(pen, shown.lettering, 4.5, shown.mark)
 }
 
 fn distance_to_wall(eye: Vector, facing: F64) -> F64 {

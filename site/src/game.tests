@@ -1,0 +1,80 @@
+// Whole nights with the hostess, played on the page. Each seed is one where the guests who are
+// needed soon come to the tray.
+import test_tabs { BrowserTab, becomes_true, css, open_tab, wait }
+import ./app { leave_card, text_of }
+import ./party { lettered }
+import ./words { capitalized }
+
+with test_tabs
+
+// The `party` is only there to give the guests' names.
+type Night { tab: BrowserTab, party: Party }
+
+fn begin(ball: Ball, seed: Int) -> Night {
+  tab = open_tab("/?seed={seed}")
+  tab.set_frame_rate(10)
+  tab.click(css(".ball", showing: ball.title))
+  leave_card(tab)
+  wait(500ms)
+  Night { tab, party: Party(ball, seed) }
+}
+
+fn Night.name(self, letter: u8) -> Text { @party.roster[lettered(@party, letter)].name }
+
+fn Night.advice(self) -> Text { text_of(@tab, ".controls p:last-child small, #stake") }
+
+fn Night.standing(self) -> Text { text_of(@tab, ".dance-card .wishes small") }
+
+// "AB BC" splashes A while A sees B at the tray, and then B while B sees C. This gives what the
+// words beside Splash said each time.
+fn Night.splash(self, splashes: Str) -> List<Text> {
+  var said = List<Text>()
+  for pair in splashes.words() {
+    names = pair.bytes.map(letter => capitalized(@name(letter)))
+    expect becomes_true(
+      60s,
+      () => @tab.texts(css("#nearest, #seen")) == names and @advice() != "Is looking at",
+    )
+    said.push(@advice())
+    @tab.press("space")
+  }
+
+  said
+}
+
+const gold: Text = "Sees a good match"
+
+test "a match shows as granted from its splash on" {
+  set_time_limit(3m)
+  night = begin(:vicarage, 5)
+  expect night.standing() == "Not granted"
+  expect night.splash("AB") == ["{gold}|Would grant a wish"]
+  expect night.standing() == "Granted"
+  expect night.splash("BC CD DA") == [gold, gold, gold]
+  expect night.standing() == "Granted" and text_of(night.tab, "#ring") == "4 of 4"
+}
+
+test "gold gazes can close the ring the wrong way round, with never a word of the wish" {
+  set_time_limit(3m)
+  night = begin(:vicarage, 161)
+  expect night.splash("BA AD DC CB") == [gold, gold, gold, gold]
+  expect night.standing() == "Not granted" and text_of(night.tab, "#ring") == "4 of 4"
+}
+
+test "a second chance isn't gold, but says that it would grant a wish" {
+  set_time_limit(4m)
+  night = begin(:vicarage, 20)
+  expect night.splash("AC AB BC CD DA")
+    == [gold, "Is looking at|Would grant a wish", gold, gold, gold]
+  expect night.standing() == "Granted" and text_of(night.tab, "#ring") == "4 of 4"
+}
+
+test "the gaze that would close the ring is gold, and says that it would spoil a feud" {
+  set_time_limit(3m)
+  night = begin(:soiree, 41)
+  expect night.standing() == "Not granted|Granted"
+  _ = night.splash("DA AB BE EF FC")
+  expect night.standing() == "Granted|Granted"
+  expect night.splash("CD") == ["{gold}|Would spoil a wish"]
+  expect night.standing() == "Granted|Not granted" and text_of(night.tab, "#ring") == "6 of 6"
+}
