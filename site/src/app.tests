@@ -195,7 +195,7 @@ test "the largest ball's paper has a notice for all twelve, with each thing that
   expect stories.any(story => story.contains("Earlier in the evening"))
 }
 
-fn ratings(tab: BrowserTab) -> List<Text> {
+pub fn ratings(tab: BrowserTab) -> List<Text> {
   List.filled_by(
     5,
     i => tab.attribute(css(".ball:nth-of-type({i + 1}) .rating"), "aria-label") else "none",
@@ -242,6 +242,7 @@ test "the party behind the invitation earns no hearts" {
   tab.set_frame_rate(10)
   wait(70s)
   expect tab.is_visible("Play The Vicarage Hop") and tab.stored(:local, "diary") is none
+  expect tab.stored(:local, "rosettes") is none
 }
 
 test "a diary that can't be read is treated as empty" {

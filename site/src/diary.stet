@@ -17,18 +17,51 @@ pub fn Diary.record(edit self, ball: Ball, rating: Rating) {
   @ratings[ball.name] = max(@best(ball), rating)
 }
 
-// Suggests the first ball that hasn't been won, and after that the first with the fewest hearts.
-pub fn Diary.suggestion(self) -> Ball { Ball.all.min_by(ball => @best(ball)) else :vicarage }
+// The names of the balls whose rosettes have been earned. They're saved apart from the hearts,
+// since a tab that's still open on an older game would write the diary back without them.
+pub data Rosettes { balls: Set<Text> = Set() }
+Rosettes is Json
 
-test "the suggestion moves on as balls are won" {
-  var diary = Diary {}
-  expect diary.suggestion() == :vicarage
+pub fn Rosettes.has(self, ball: Ball) -> Bool { @balls.has(ball.name) }
+
+pub fn Rosettes.is_complete(self) -> Bool {
+  claim result == every ball: Ball { @has(ball) }
+
+  Ball.all.all(ball => @has(ball))
+}
+
+// Returns true if this is the rosette that completes the season.
+pub fn Rosettes.award(edit self, ball: Ball) -> Bool {
+  claim every other: Ball { @has(other) == (other == ball or old @has(other)) }
+  claim result == (not old @has(ball) and @is_complete())
+
+  was_complete = @is_complete()
+  @balls.add(ball.name)
+  @is_complete() and not was_complete
+}
+
+// Suggests the first ball that hasn't been won, then the first without a rosette, and after that
+// the first with the fewest hearts.
+pub fn Diary.suggestion(self, rosettes: Rosettes) -> Ball {
+  weakest = Ball.all.min_by(ball => @best(ball)) else :vicarage
+  if @best(weakest) == 0 { return weakest }
+  Ball.all.first_where(ball => not rosettes.has(ball)) else weakest
+}
+
+test "the suggestion moves on as balls are won, and then as rosettes are" {
+  var diary = Diary {}, rosettes = Rosettes {}
+  expect diary.suggestion(rosettes) == :vicarage
   diary.record(:vicarage, 1)
   diary.record(:regimental, 3)
-  expect diary.suggestion() == :soiree
+  expect diary.suggestion(rosettes) == :soiree
   for ball in Ball.all {
     diary.record(ball, if ball == :winter { 1 } else { 2 })
   }
 
-  expect diary.suggestion() == :winter
+  for ball in Ball.all {
+    expect diary.suggestion(rosettes) == ball
+    expect rosettes.award(ball) == (ball == :royal)
+  }
+
+  expect diary.suggestion(rosettes) == :winter and not rosettes.award(:royal)
 }

@@ -2,7 +2,7 @@
 import router
 import storage
 import ./demo
-import ./diary { Diary }
+import ./diary { Diary, Rosettes }
 import ./footwork { step_seconds }
 import ./matchmaking { splashes_needed }
 import ./party { Ending, Party }
@@ -18,6 +18,9 @@ pub var party = demo.new_party(new_seed())
 
 live saved_diary = storage.slot("diary", Diary {})
 pub live progress = @saved_diary.value
+
+live saved_rosettes = storage.slot("rosettes", Rosettes {})
+pub live rosettes = @saved_rosettes.value
 
 // This is how long the room has been on show since the night was decided.
 var encore_seconds = 0.0
@@ -86,6 +89,7 @@ pub fn splash() {
   // A win is saved at once, in case the player doesn't stay for the paper.
   (ball, rating) = (@party.ball, @party.rating())
   if rating > 0 { @saved_diary.change(it => it.record(ball, rating)) }
+  if @party.earns_rosette() { _ = @saved_rosettes.change(it => it.award(ball)) }
 }
 
 // Moves the party on by the milliseconds since the last frame.

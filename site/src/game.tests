@@ -1,7 +1,7 @@
 // Whole nights with the hostess, played on the page. Each seed is one where the guests who are
 // needed soon come to the tray.
 import test_tabs { BrowserTab, becomes_true, css, open_tab, wait }
-import ./app { leave_card, text_of }
+import ./app { leave_card, ratings, text_of }
 import ./party { lettered }
 import ./words { capitalized }
 
@@ -10,9 +10,15 @@ with test_tabs
 // The `party` is only there to give the guests' names.
 type Night { tab: BrowserTab, party: Party }
 
-fn begin(ball: Ball, seed: Int) -> Night {
+fn begin(ball: Ball, seed: Int) -> Night { begin_in(open_with_seed(seed), ball, seed) }
+
+fn open_with_seed(seed: Int) -> BrowserTab {
   tab = open_tab("/?seed={seed}")
   tab.set_frame_rate(10)
+  tab
+}
+
+fn begin_in(tab: BrowserTab, ball: Ball, seed: Int) -> Night {
   tab.click(css(".ball", showing: ball.title))
   leave_card(tab)
   wait(500ms)
@@ -42,9 +48,20 @@ fn Night.splash(self, splashes: Str) -> List<Text> {
   said
 }
 
+// Gives each ball's hearts, with a star for its rosette, as the invitation shows them.
+fn season(tab: BrowserTab) -> Text {
+  var marks = List<Text>()
+  for i, rating in ratings(tab) {
+    label = tab.attribute(css(".ball:nth-of-type({i + 1}) .rosette"), "aria-label")
+    marks.push(rating.first_bytes(1) + if label == "Rosette earned" { "*" } else { "" })
+  }
+
+  marks.join(" ")
+}
+
 const gold: Text = "Sees a good match"
 
-test "a match shows as granted from its splash on" {
+test "a match shows as granted from its splash on, and its rosette is saved before the paper comes" {
   set_time_limit(3m)
   night = begin(:vicarage, 5)
   expect night.standing() == "Not granted"
@@ -52,6 +69,8 @@ test "a match shows as granted from its splash on" {
   expect night.standing() == "Granted"
   expect night.splash("BC CD DA") == [gold, gold, gold]
   expect night.standing() == "Granted" and text_of(night.tab, "#ring") == "4 of 4"
+  night.tab.reload()
+  expect season(night.tab) == "3* 0 0 0 0"
 }
 
 test "gold gazes can close the ring the wrong way round, with never a word of the wish" {
@@ -59,6 +78,8 @@ test "gold gazes can close the ring the wrong way round, with never a word of th
   night = begin(:vicarage, 161)
   expect night.splash("BA AD DC CB") == [gold, gold, gold, gold]
   expect night.standing() == "Not granted" and text_of(night.tab, "#ring") == "4 of 4"
+  night.tab.reload()
+  expect season(night.tab) == "3 0 0 0 0"
 }
 
 test "a second chance isn't gold, but says that it would grant a wish" {
@@ -77,4 +98,31 @@ test "the gaze that would close the ring is gold, and says that it would spoil a
   expect night.standing() == "Granted|Granted"
   expect night.splash("CD") == ["{gold}|Would spoil a wish"]
   expect night.standing() == "Granted|Not granted" and text_of(night.tab, "#ring") == "6 of 6"
+}
+
+test "hearts that were saved before there were wishes open unchanged, with no rosettes" {
+  tab = open_with_seed(1)
+  tab.store(:local, "diary", `{"ratings":{"vicarage":3,"soiree":2}}`)
+  tab.reload()
+  expect season(tab) == "3 2 0 0 0" and tab.is_visible("Play The Regimental Ball")
+  expect text_of(tab, "nav h2") == "The season"
+}
+
+test "two tabs that are played at the same time lose none of each other's winnings" {
+  set_time_limit(4m)
+  (first, second) = (begin(:vicarage, 5), open_with_seed(5))
+  _ = first.splash("AB BC CD")
+  first.tab.press("p")
+
+  // These are as a newer and an older game would write them.
+  second.store(:local, "rosettes", `{"balls":["royal"]}`)
+  second.store(:local, "diary", `{"ratings":{"royal":1}}`)
+  first.tab.press("p")
+  wait(500ms)
+  _ = first.splash("DA")
+  wait(500ms)
+  expect season(second) == "3* 0 0 0 1*"
+  second.store(:local, "diary", `{"ratings":{"royal":1,"vicarage":3,"soiree":2}}`)
+  first.tab.reload()
+  expect season(first.tab) == "3* 2 0 0 1*"
 }

@@ -16,16 +16,18 @@ li { margin: 0 }
 .rose { color: #ffa3c8 }
 .blue { color: var(--blue) }
 .gold { color: var(--gold) }
+.mint { color: var(--mint) }
 
 .begin { height: 3rem; margin: 0.3rem 0; border-radius: 2rem; font-size: 1.2rem; font-style: italic; font-weight: 700 }
 
 nav { display: grid }
 h2 { margin: 0.3rem 0; font-size: 0.7rem; letter-spacing: 0.12em; text-transform: uppercase; color: var(--faded) }
+h2.complete { font-size: 0.9rem; color: var(--gold) }
 
 .ball {
   display: flex;
   align-items: center;
-  gap: 0.75rem;
+  gap: 0.5rem;
   padding: 0.45rem 0.4rem;
   border-top: 1px solid rgb(242 193 78 / 0.2);
   border-radius: 0;

@@ -1,11 +1,11 @@
 // The first screen: what the game is, and a choice of balls.
 import widgets/shortcuts { KeyCaps }
 import ./game
-import ./rating { RatingHearts }
+import ./rating { RatingHearts, Rosette }
 import ./season { Ball }
 
 pub view Invitation() {
-  live suggested = game.progress.suggestion()
+  live suggested = game.progress.suggestion(game.rosettes)
 
   <section class="invitation">
     <h1><small>"Smitten with the "</small>"Coat Rack"</h1>
@@ -27,17 +27,21 @@ pub view Invitation() {
         <b class="gold">"turns gold,"</b>
         " until the whole party is one dancing ring."
       </li>
+      <li>"Choose your moments to " <b class="mint">"grant the hostess's wishes,"</b> " and earn her rosette."</li>
     </ol>
     <button class="primary begin" autofocus on.click={game.start(@suggested)}>
       "Play {@suggested.title}"
     </button>
     <nav aria-label="The season">
-      <h2>"The season"</h2>
+      <h2 class.complete={game.rosettes.is_complete()}>
+        if game.rosettes.is_complete() { "The season is complete" } else { "The season" }
+      </h2>
       for ball in Ball.all {
         <button class="plain ball" on.click={game.start(ball)}>
           <span>{ball.title}</span>
           <small>"{ball.guest_count} guests"</small>
           <RatingHearts rating={game.progress.best(ball)}/>
+          <Rosette is_earned={game.rosettes.has(ball)}/>
         </button>
       }
     </nav>
