@@ -167,7 +167,8 @@ test "the column can be copied" {
   tab.click("Copy the column")
   expect becomes_true(1s, () => tab.is_visible("Copied"))
   lines = (tab.copied() else "").lines().map(line => Text(line))
-  expect lines[5..] == tab.texts(css(".notices li"))
+  expect lines[5..]
+    == tab.texts(css(".notices li")) + [Text("")] + tab.texts(css("#hostess, .reports li"))
 }
 
 test "the largest ball's paper has a notice for all twelve, with each thing that they fell for" {

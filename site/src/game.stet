@@ -22,6 +22,9 @@ pub live progress = @saved_diary.value
 live saved_rosettes = storage.slot("rosettes", Rosettes {})
 pub live rosettes = @saved_rosettes.value
 
+// This is true on the night that earns the last of the five rosettes.
+pub var has_farewell = false
+
 // This is how long the room has been on show since the night was decided.
 var encore_seconds = 0.0
 
@@ -70,6 +73,7 @@ task pause_when_away {
 fn open_room(take fresh: Party) {
   @party = fresh
   @encore_seconds = 0.0
+  @has_farewell = false
 }
 
 // No press counts while this runs, or the second half of a double click would spill a drop, or
@@ -89,7 +93,7 @@ pub fn splash() {
   // A win is saved at once, in case the player doesn't stay for the paper.
   (ball, rating) = (@party.ball, @party.rating())
   if rating > 0 { @saved_diary.change(it => it.record(ball, rating)) }
-  if @party.earns_rosette() { _ = @saved_rosettes.change(it => it.award(ball)) }
+  if @party.earns_rosette() { @has_farewell = @saved_rosettes.change(it => it.award(ball)) }
 }
 
 // Moves the party on by the milliseconds since the last frame.

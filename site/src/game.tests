@@ -48,6 +48,35 @@ fn Night.splash(self, splashes: Str) -> List<Text> {
   said
 }
 
+// Waits for the paper, and gives its hearts, its rosette and whether each wish was granted. The
+// copied column has to say the same of the wishes, and of any farewell.
+fn Night.read_paper(self) -> Text {
+  expect becomes_true(7s, () => @tab.is_visible("The Morning Tattler"))
+  wait(1s)
+  @tab.click("Copy the column")
+  expect becomes_true(1s, () => @tab.is_visible("Copied"))
+  copied = @tab.copied() else ""
+  expect @tab.texts(css("#hostess, .reports li")).all(line => copied.contains(line))
+  expect copied.contains("hung up his tray") == @has_farewell()
+
+  marks = ["rating", "rosette"].map(
+    mark => @tab.attribute(css(":is(.review, .hostess) .{mark}"), "aria-label") else "none"
+  )
+  reports = @tab.texts(css(".reports li")).map(report => {
+    if report.contains(" was granted.") {
+      "yes"
+    } else if report.contains(" was not granted.") {
+      "no"
+    } else {
+      report
+    }
+  })
+
+  "{marks.join(", ")}, {reports.join(", ")}"
+}
+
+fn Night.has_farewell(self) -> Bool { @tab.is_visible("Farewell to the waiter of the age") }
+
 // Gives each ball's hearts, with a star for its rosette, as the invitation shows them.
 fn season(tab: BrowserTab) -> Text {
   var marks = List<Text>()
@@ -78,6 +107,7 @@ test "gold gazes can close the ring the wrong way round, with never a word of th
   night = begin(:vicarage, 161)
   expect night.splash("BA AD DC CB") == [gold, gold, gold, gold]
   expect night.standing() == "Not granted" and text_of(night.tab, "#ring") == "4 of 4"
+  expect night.read_paper() == "3 of 3 hearts, No rosette, no"
   night.tab.reload()
   expect season(night.tab) == "3 0 0 0 0"
 }
@@ -87,7 +117,9 @@ test "a second chance isn't gold, but says that it would grant a wish" {
   night = begin(:vicarage, 20)
   expect night.splash("AC AB BC CD DA")
     == [gold, "Is looking at|Would grant a wish", gold, gold, gold]
-  expect night.standing() == "Granted" and text_of(night.tab, "#ring") == "4 of 4"
+  expect night.read_paper() == "2 of 3 hearts, Rosette earned, yes" and not night.has_farewell()
+  story = text_of(night.tab, ".notices li")
+  expect story.contains("{night.name('B')}") and story.contains("it had been {night.name('C')}.")
 }
 
 test "the gaze that would close the ring is gold, and says that it would spoil a feud" {
@@ -98,6 +130,7 @@ test "the gaze that would close the ring is gold, and says that it would spoil a
   expect night.standing() == "Granted|Granted"
   expect night.splash("CD") == ["{gold}|Would spoil a wish"]
   expect night.standing() == "Granted|Not granted" and text_of(night.tab, "#ring") == "6 of 6"
+  expect night.read_paper() == "3 of 3 hearts, No rosette, yes, no"
 }
 
 test "hearts that were saved before there were wishes open unchanged, with no rosettes" {
@@ -125,4 +158,31 @@ test "two tabs that are played at the same time lose none of each other's winnin
   second.store(:local, "diary", `{"ratings":{"royal":1,"vicarage":3,"soiree":2}}`)
   first.tab.reload()
   expect season(first.tab) == "3* 2 0 0 1*"
+}
+
+test "the last rosette brings the farewell just once, and a lost night takes nothing away" {
+  set_time_limit(8m)
+  tab = open_with_seed(79)
+  tab.store(
+    :local,
+    "diary",
+    `{"ratings":{"vicarage":1,"soiree":3,"regimental":3,"winter":3,"royal":3}}`,
+  )
+  tab.store(:local, "rosettes", `{"balls":["vicarage","soiree","regimental","royal"]}`)
+  tab.reload()
+  expect tab.is_visible("Play The Winter Gala") and text_of(tab, "nav h2") == "The season"
+  for is_first in [true, false] {
+    night = begin_in(tab, :winter, 79)
+    _ = night.splash("IH JA FC BI CD GE AB DG EJ HF")
+    expect night.read_paper() == "3 of 3 hearts, Rosette earned, yes, yes, yes, yes"
+    expect night.has_farewell() == is_first
+    tab.click("The season")
+    expect tab.is_visible("Play The Vicarage Hop") and tab.is_visible("The season is complete")
+  }
+
+  night = begin_in(tab, :winter, 79)
+  for _ in 0..16 { tab.press("space") }
+  expect night.read_paper().starts_with("0 of 3 hearts, No rosette") and not night.has_farewell()
+  tab.reload()
+  expect season(tab) == "1* 3* 3* 3* 3*" and tab.is_visible("The season is complete")
 }

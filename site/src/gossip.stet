@@ -5,7 +5,7 @@ import ./diary { Rating }
 import ./party { Ending, Party }
 import ./season { Ball }
 import ./things { Thing }
-import ./words { capitalized, minutes_and_seconds, name_of, spelled }
+import ./words { capitalized, hostess, minutes_and_seconds, name_of, spelled }
 
 pub fn headline(party: Party) -> Text {
   if party.ending == Ending.ring_closed { return triumph(party.ball) }
@@ -61,6 +61,48 @@ pub table review(rating: Rating) -> Str {
   2 => "Very nearly perfect, but for a little spillage."
   3 => "Not a drop wasted. The waiter is a genius."
 }
+
+// This says whether the rosette was earned, and leads in to the reports on the wishes.
+pub fn hostess_verdict(party: Party) -> Text {
+  name = capitalized(hostess(party.ball))
+  if party.earns_rosette() {
+    "{name} got her way in everything, and has pinned her rosette on the waiter."
+  } else if party.wishes.all(wish => wish.is_granted(party.hearts)) {
+    "{name} got her way but not her ring, so the rosette stays in its box."
+  } else {
+    "{name} did not get her way, and is keeping her rosette."
+  }
+}
+
+// Each of a night's wishes has its own remarks, for when it's granted and for when it isn't.
+const remarks: List<(Text, Text)> = [
+  ("She is taking all the credit.", "She has taken to the sofa."),
+  ("She says that she always knew.", "The smelling salts were sent for."),
+  ("She has written to all her friends.", "She is not at home to callers."),
+  ("The china is safe.", "The china did not survive."),
+  ("The lawyers have been stood down.", "The lawyers are delighted."),
+]
+
+// Reports each wish as the night left it.
+pub fn wish_reports(party: Party) -> List<Text> {
+  List.filled_by(party.wishes.size, i => {
+    wish = party.wishes[i]
+    (first, second) = (party.roster[wish.first].name, party.roster[wish.second].name)
+    hope = match wish.kind {
+      :love_match => "{first} should adore {second}"
+      :feud => "{first} and {second} be kept apart"
+    }
+
+    if wish.is_granted(party.hearts) {
+      "Her wish that {hope} was granted. {remarks[i].0}"
+    } else {
+      "Her wish that {hope} was not granted. {remarks[i].1}"
+    }
+  })
+}
+
+pub const farewell_headline = "Farewell to the waiter of the age"
+pub const farewell = "With five rosettes on his lapel, the waiter has hung up his tray. Five hostesses wept on the quay, the band played until its strings gave out, and all society waved him off, in a ring. The coat rack was too moved to speak. We shall not see his like again."
 
 // Tells what became of a guest, in words that follow on from their name.
 pub fn story(party: Party, notice: Notice) -> Text {
@@ -131,8 +173,10 @@ fn courtship(character: Character, name: Str) -> Text {
 }
 
 // The whole column as plain text, for sending to a friend.
-pub fn clipping(party: Party) -> Text {
+pub fn clipping(party: Party, has_farewell: Bool = false) -> Text {
   lines = column.notices(party)
     .map(notice => "{capitalized(party.roster[notice.guest].name)} {story(party, notice)}")
-  "The Morning Tattler, on {party.ball.title}\n{headline(party).upper_ascii()}\n\n{opening(party)}\n\n{lines.join("\n")}"
+  wishes = ([hostess_verdict(party)] + wish_reports(party)).join("\n")
+  last_word = if has_farewell { "\n\n{farewell_headline.upper_ascii()}\n{farewell}" } else { "" }
+  "The Morning Tattler, on {party.ball.title}\n{headline(party).upper_ascii()}\n\n{opening(party)}\n\n{lines.join("\n")}\n\n{wishes}{last_word}"
 }

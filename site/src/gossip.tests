@@ -1,4 +1,4 @@
-import ./party { arrange, let_pass }
+import ./party { arrange, arrange_all, let_pass }
 import ./things { Prop }
 
 // With this seed, the guests are always these four.
@@ -29,6 +29,28 @@ test "the column reports every attachment, even those that were replaced" {
     "Colonel Bluster has surrendered unconditionally to Lady Marzipan.",
     "Lady Marzipan is smitten with the coat rack, which is said to be tall and a good listener. Earlier in the evening it had been the potted fern, and then the waiter.",
     "Mr. Dactyl went home unattached, and looked very well on it.",
+    "",
+    "The vicar's wife got her way but not her ring, so the rosette stays in its box.",
+    "Her wish that the Widow Thrice should adore Colonel Bluster was granted. She is taking all the credit.",
+  ]
+}
+
+test "a wish that's granted when dawn comes is reported so, though it earns nothing" {
+  party = at_dawn([(0, :guest(3))])
+  expect wish_reports(party)[0].contains(" was granted.")
+  expect party.ending == Ending.dawn and party.rating() == 0 and not party.earns_rosette()
+}
+
+test "all five of the last ball's wishes are reported as the night left them" {
+  var party = Party(:royal, 3)
+  arrange_all(edit party, "AB CD CA EF GH JI JA")
+  expect hostess_verdict(party) == "The Queen did not get her way, and is keeping her rosette."
+  expect wish_reports(party) == [
+    "Her wish that Admiral Fathom should adore the Widow Thrice was granted. She is taking all the credit.",
+    "Her wish that Lord Tuppence should adore the Duchess of Crumb was not granted. The smelling salts were sent for.",
+    "Her wish that Miss Pennywhistle should adore Madame Vibrato was granted. She has written to all her friends.",
+    "Her wish that Professor Ibid and Colonel Bluster be kept apart was not granted. The china did not survive.",
+    "Her wish that the Bishop of Snood and Lady Marzipan be kept apart was granted. The lawyers have been stood down.",
   ]
 }
 

@@ -27,7 +27,7 @@ pub view Invitation() {
         <b class="gold">"turns gold,"</b>
         " until the whole party is one dancing ring."
       </li>
-      <li>"Choose your moments to " <b class="mint">"grant the hostess's wishes,"</b> " and earn her rosette."</li>
+      <li>"Grant " <b class="mint">"the hostess's wishes"</b> " for a rosette."</li>
     </ol>
     <button class="primary begin" autofocus on.click={game.start(@suggested)}>
       "Play {@suggested.title}"

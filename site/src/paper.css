@@ -1,6 +1,7 @@
 .paper {
   --ink: #2b2118;
   --newsprint: #f4ead3;
+  --rosette-color: #a86f00;
   --portrait-ground: #dccba5;
   --portrait-size: 2.5rem;
   width: min(62rem, 100vw - 1rem);
@@ -60,7 +61,17 @@ h2 {
 .review { display: flex; align-items: center; gap: 0.7rem; padding-top: 0.5rem; border-top: 1px solid; font-size: 1.4rem }
 #review { font-size: 0.9rem; font-style: italic }
 
-.notices { margin: 0; padding: 0 0 0 1.5rem; border-left: 1px solid; list-style: none }
+.society { padding-left: 1.5rem; border-left: 1px solid }
+.hostess { display: flex; align-items: center; gap: 0.5rem; font-size: 1.4rem }
+#hostess { font-size: 1rem; line-height: 1.25 }
+.reports { margin: 0.4rem 0 0.8rem; padding: 0 0 0.5rem 1.1rem; border-bottom: 1px solid; font-size: 0.86rem; line-height: 1.25 }
+.reports li { margin: 0 0 0.2rem }
+
+.farewell { grid-column: 1 / -1; margin-bottom: 1rem; padding: 0.7rem 1.25rem; border: 4px double; text-align: center; line-height: 1.35; background: #f3dc9d }
+.farewell h3 { margin: 0 0 0.3rem; font-size: clamp(1.3rem, 3.6vw, 2rem); font-style: italic }
+.rosettes { font-size: 1.8rem; line-height: 1 }
+
+.notices { margin: 0; padding: 0; list-style: none }
 .notices:not(:has(li:nth-child(5))) { --portrait-size: 4.2rem; font-size: 1.25rem }
 .notices:not(:has(li:nth-child(5))) li { align-items: center; gap: 0.9rem; margin-bottom: 1.2rem }
 .notices:has(li:nth-child(8)) { columns: 2; column-gap: 1.25rem; font-size: 0.86rem }
@@ -87,7 +98,7 @@ footer .onward:hover { background: #8c1f45 }
 
 @media (max-width: 44rem) {
   article { grid-template-columns: minmax(0, 1fr); padding: 0.75rem 1rem }
-  .notices { margin-top: 0.6rem; padding: 0.8rem 0 0; border-top: 1px solid; border-left: 0 }
+  .society { margin-top: 0.6rem; padding: 0.8rem 0 0; border-top: 1px solid; border-left: 0 }
   .notices:not(:has(li:nth-child(5))) { --portrait-size: 3rem; font-size: inherit }
   .notices:has(li:nth-child(8)) { columns: 1; font-size: inherit }
   footer { display: grid; grid-template-columns: 1fr 1fr; padding: 0.6rem 1rem }

@@ -7,7 +7,8 @@ import ./game
 import ./gossip
 import ./keys
 import ./portrait { Portrait }
-import ./rating { RatingHearts }
+import ./rating { RatingHearts, Rosette }
+import ./season { Ball }
 import ./words { capitalized }
 
 pub view Paper() {
@@ -26,6 +27,7 @@ pub view Paper() {
         </p>
         <h2 tabindex="-1" autofocus>{gossip.headline(game.party)}</h2>
       </header>
+      if game.has_farewell { <Farewell/> }
       <div class="lead">
         <canvas
           width="880"
@@ -42,10 +44,29 @@ pub view Paper() {
           <span id="review">{gossip.review(game.party.rating())}</span>
         </p>
       </div>
-      <Notices/>
+      <div class="society">
+        <p class="hostess">
+          <Rosette is_earned={game.party.earns_rosette()}/>
+          <b id="hostess">{gossip.hostess_verdict(game.party)}</b>
+        </p>
+        <ul class="reports">
+          for i, report in gossip.wish_reports(game.party) key i { <li>{report}</li> }
+        </ul>
+        <Notices/>
+      </div>
     </article>
     <Choices/>
   </dialog.AlertDialog>
+}
+
+view Farewell() {
+  <section class="farewell">
+    <p class="rosettes" aria-hidden="true">
+      for _ in Ball.all { <Rosette is_earned={true}/> }
+    </p>
+    <h3>{gossip.farewell_headline}</h3>
+    <p>{gossip.farewell}</p>
+  </section>
 }
 
 view Notices() {
@@ -67,7 +88,7 @@ view Choices() {
   action copy_column() {
     restart if running
 
-    was_copied = await Clipboard.write(gossip.clipping(game.party))
+    was_copied = await Clipboard.write(gossip.clipping(game.party, has_farewell: game.has_farewell))
     @copy_label = if was_copied { "Copied" } else { "Couldn't copy" }
     await sleep(3s)
     @copy_label = "Copy the column"

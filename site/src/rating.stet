@@ -9,7 +9,12 @@ pub view RatingHearts(rating: Int) {
 }
 
 pub view Rosette(is_earned: Bool) {
-  <span class="rosette" class.awarded={is_earned} role="img" aria-label={if is_earned { "Rosette earned" } else { "No rosette" }}>
+  <span
+    class="rosette"
+    class.awarded={is_earned}
+    role="img"
+    aria-label={if is_earned { "Rosette earned" } else { "No rosette" }}
+  >
     <Icon name={icons.award}/>
   </span>
 }
