@@ -43,6 +43,18 @@ pub fn Rosettes.award(edit self, ball: Ball) -> Bool {
 // Suggests the first ball that hasn't been won, then the first without a rosette, and after that
 // the first with the fewest hearts.
 pub fn Diary.suggestion(self, rosettes: Rosettes) -> Ball {
+  spec is_all_won = every ball: Ball { @best(ball) > 0 }
+  claim every ball: Ball {
+    spec is_earlier = Int(ball) < Int(result)
+    if not is_all_won {
+      @best(result) == 0 and if is_earlier { @best(ball) > 0 }
+    } else if not rosettes.is_complete() {
+      not rosettes.has(result) and if is_earlier { rosettes.has(ball) }
+    } else {
+      @best(ball) >= @best(result) and if is_earlier { @best(ball) > @best(result) }
+    }
+  }
+
   weakest = Ball.all.min_by(ball => @best(ball)) else :vicarage
   if @best(weakest) == 0 { return weakest }
   Ball.all.first_where(ball => not rosettes.has(ball)) else weakest

@@ -4,6 +4,8 @@ import ./hearts { Hearts }
 import ./season { Ball }
 import ./things { Thing }
 
+part proofs/granting
+
 pub type Kind = love_match | feud
 
 // In a match, `first` must adore `second`. In a feud, neither may adore the other.
@@ -35,14 +37,18 @@ pub spec fn name_different_guests(wishes: [Wish], guest_count: Int) -> Bool {
     }
 }
 
-pub spec fn is_perfect_ring(hearts: Hearts, wishes: [Wish], guest_count: Int) -> Bool {
+// By `no_loop_is_larger`, a loop that holds everyone wins the night.
+spec fn is_perfect_ring(hearts: Hearts, ring: [Int], wishes: [Wish], guest_count: Int) -> Bool {
   hearts.crushes.size == guest_count
-    and hearts.is_one_ring()
+    and hearts.is_loop(ring)
+    and hearts.holds_everyone(ring)
     and every wish in wishes { wish.is_granted(hearts) }
 }
 
 pub spec fn can_all_be_granted(wishes: [Wish], guest_count: Int) -> Bool {
-  any hearts: Hearts { is_perfect_ring(hearts, wishes, guest_count) }
+  any hearts: Hearts {
+    any ring: [Int] { is_perfect_ring(hearts, ring, wishes, guest_count) }
+  }
 }
 
 // The hostess pictures the whole party in a ring, and reads her wishes off it, so they can't clash.
@@ -55,7 +61,9 @@ pub fn draw(ball: Ball, seed: Int) -> List<Wish> {
   // A stream of their own leaves the seed's guests, and their strolls, as they'd be without wishes.
   var rng = random.stream(seed, 1), ring = List.filled_by(ball.guest_count, guest => guest)
   rng.shuffle(edit ring)
-  List.filled_by(ball.matches + ball.feuds, i => read_off(ring, ball, i))
+  wishes = List.filled_by(ball.matches + ball.feuds, i => read_off(ring, ball, i))
+  proof her_ring_grants_them(ring, ball, wishes)
+  wishes
 }
 
 // The matches are neighbors at the start of the ring. The feuds come after, with others in between.

@@ -1,4 +1,5 @@
 import ./hearts { hearts_of }
+import ./matchmaking { search_for_ring }
 
 test "a match is granted while the first adores the second, and not the other way round" {
   wish = Wish { kind: :love_match, first: 0, second: 1 }
@@ -21,6 +22,12 @@ test "each ball has its number of matches and feuds, and nobody is named twice" 
     expect Set.of(named).size == 2 * wishes.size
     expect named.all(guest => 0 <= guest < ball.guest_count)
   }
+}
+
+test "a search finds a ring that grants all of a night's wishes" {
+  ball = each(Ball.all)
+  wishes = draw(ball, each(0..8))
+  expect search_for_ring(Hearts(ball.guest_count).crushes, wishes: wishes) == ball.guest_count
 }
 
 test "any guest may be wished on any other" {
