@@ -112,3 +112,12 @@ test "on a small phone, all five wishes are in view at once, and the card can be
   tab.tap("Very good, madam")
   expect tab.count(css("dialog")) == 0 and text_of(tab, "#drops") == "18 drops"
 }
+
+test "presses that come too soon leave the card up, and it can still be left" {
+  tab = open_royal_card()
+  key = each("space", "enter", "escape")
+  for _ in 0..3 { tab.press(key) }
+  leave_card(tab)
+  wait(1500ms)
+  expect text_of(tab, "#time") == "2:29" and text_of(tab, "#drops") == "18 drops"
+}
