@@ -40,11 +40,12 @@ wishes each time.
 - **Each night opens on her card.** The party and the clock wait until you go on, with the same
   button, and that press pours nothing. The dance card and the pause screen say which wishes are
   granted just now.
-- **Both guests of a wish wear its badge,** which shows the kind of wish, and who's to do the
-  adoring, without relying on color. No badge or gold heart hides a face.
+- **Both guests of a wish wear its badge,** which has the wish's number. An arrow must adore its
+  circle, and two spiky stars are a feud. Badges and gold hearts are worn below the chin, so they hide
+  no face, though someone who stands in front may hide them.
 - **Gold knows nothing of wishes,** so choosing among gold gazes is your job. But when splashing the
   guest at the tray would grant a wish, or spoil one that's granted, the arrow and the words beside
-  Splash say which, gold or not.
+  Splash say which, gold or not, with a tick or a cross.
 - **There are second chances.** The waiter also stops for a guest who should adore someone and
   doesn't, or who adores their enemy. At the tray, a guest's eye seeks out the one that they're
   wished to adore, and rests there for twice the usual glance. Ignoring the wishes leaves time to win.
@@ -77,6 +78,14 @@ These are proved, for every call that returns:
   the count of splashes needed. A splash then does lower it.
 - A night earns the hearts that are described above, and recording it never lowers the best rating
   of any ball.
+- **A night's wishes can all be granted together in one ring of the whole party.** Each ball draws
+  its number of matches and feuds, no guest is named in two, and no splash or passing of time changes
+  them. A match and a feud are granted just as described above.
+- **A night earns the rosette exactly when the ring closes with every wish granted.** Recording it
+  adds that ball's rosette and takes none away, and calls for the farewell only if it's new and makes
+  five.
+- Splashing the guest at the tray grants a wish, or spoils one, exactly when the rules said it would.
+- The ball that's suggested is the one described above.
 
 The proofs stop here:
 
@@ -87,22 +96,29 @@ The proofs stop here:
   for every party of up to six, and for drawn parties of up to twelve. So "a splash on a gold gaze
   brings the ring one splash closer" rests on those tests.
 - Putting a notice into words is only tested, with drawn nights of up to eighteen drops. So are the
-  headline and the order of the notices.
-- No proof covers the page: what it draws, and that a press or a win reaches the rules.
+  headline, the order of the notices and the reports on the wishes.
+- No proof covers the page: what it draws, that a press or a win reaches the rules, and that hearts
+  and rosettes reach the browser's storage and come back.
 
 These are only tested too:
 
 - Sight agrees with walking forward until you touch something, in drawn rooms. Each thing's width is
   checked from the far wall.
 - Guests follow and face what they adore, loops dance, and everyone stays in the room.
-- A simulated player with a person's reactions can win each ball, on the seeds that were tried.
-- The keys, taps, pause, scores, dance card, paper and saved hearts, in page tests. Others read the
-  guests, the gaze and the ribbons back from the canvas, and check that it's never a frame behind.
+- The waiter gives second chances, and an eye rests on its intended for two glances.
+- Two simulated players react in about a quarter of a second, on 40 nights at each ball. One takes
+  every gold gaze, and wins at least 19 in 20. The other chooses among them, and earns the rosette as
+  often.
+- The keys, taps, pause, scores, hostess's card, dance card, paper, farewell and saved hearts and
+  rosettes, in page tests. Those include hearts from before there were wishes, and a second tab that
+  saves during a night. Others read the guests, badges, gold hearts, gaze and ribbons back from the
+  canvas, and check that it's never a frame behind.
 - A key that's held down acts once, and a touch that scrolls or zooms pours nothing.
 - The room, the scores and the controls fit in windows from about 320 to 1,000 pixels wide.
 
 It's checked as the game runs, and not proved, that what a guest adores is still in the room, and
-that a saved rating is from 0 to 3. If one isn't, the whole season starts afresh.
+that a saved rating is from 0 to 3. If one isn't, which takes editing by hand, all the hearts start
+afresh. The rosettes are saved apart from them.
 
 ## Where the brief was silent
 
@@ -114,6 +130,13 @@ that a saved rating is from 0 to 3. If one isn't, the whole season starts afresh
 - A smitten guest breaks off for a moment to sniff the tray or to make way for someone who is, and
   then goes back to following. Without that they'd only ever see their beloved, and no splash could
   change their mind.
+- The crowd parts for a good match while the eye of the guest at the tray rests on them.
+- On its way to the intended, an eye skips everything but good matches. If no gaze would be gold, the
+  waiter leaves as soon as that look is over.
+- A guest who's only passing gets no word on the wishes, just as they get no gold.
+- Space, Enter, Escape, or a click or tap anywhere leaves the hostess's card. None counts for its
+  first 0.4 seconds, so that a double click on Play doesn't throw it away.
+- The farewell is in that one night's paper, so a reload before it comes misses it.
 
 ## The code
 
@@ -121,12 +144,12 @@ It's all in site/src.
 
 | Part | Files |
 |-|-|
-| The rules, with their claims | hearts, floor, party, column, diary, and the lemmas in proofs/ |
+| The rules, with their claims | hearts, floor, wishes, party, column, diary, and the lemmas in proofs/ |
 | Movement and advice | footwork, waiter, offer, matchmaking, demo |
 | People, places and words | cast, things, season, gossip, words |
-| The page's state and views | game, app, keys, invitation, ballroom, hud, interval, paper |
+| The page's state and views | game, app, keys, invitation, greeting, ballroom, hud, wish_list, interval, paper |
 | Drawing and sound | art/, band, waltz, sound |
 
 The page uses Stet's look, dialogs, icons and shortcuts. It leaves out toasts, since the one notice,
 "Copied", fits on its own button, and tooltips, since the keys are listed on the pause screen. The
-dance card is a plain list, with nothing to sort or filter.
+dance card and the wishes are plain lists, with nothing to sort or filter.
