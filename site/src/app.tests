@@ -27,6 +27,7 @@ fn make_a_match(tab: BrowserTab) {
 }
 
 test "the ballroom is painted" {
+  set_time_limit(2m)
   tab = start_ball()
   wait(100ms)
   box = tab.bounding_box(css("#ballroom"))
@@ -34,6 +35,7 @@ test "the ballroom is painted" {
 }
 
 test "a splash does what the words beside the button said that it would" {
+  set_time_limit(2m)
   tab = start_ball()
   for drops in reverse 5..10 {
     wait(1300ms)
@@ -53,6 +55,7 @@ test "a splash does what the words beside the button said that it would" {
 }
 
 test "the key, the button and the floor each pour one drop, and a held key pours no more" {
+  set_time_limit(2m)
   tab = start_ball()
   tab.key_down("space")
   tab.key_repeat("space")

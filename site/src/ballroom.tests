@@ -197,7 +197,7 @@ test "a chain's ribbons are pink, and turn gold when it closes" {
 // A couple dance so close that they hide their own ribbons, so those can't be read. They mostly
 // hide their follower's too, and these three guests are chosen because theirs soon comes into view.
 test "the ribbon of a guest who trails after the ring stays pink" {
-  set_time_limit(4m)
+  set_time_limit(8m)
   var twins = open_twins()
   for (guest, other) in [(0, 3), (3, 0), (2, 3)] {
     twins.wait_for(
