@@ -30,6 +30,20 @@ six drops to spare. A closed ring earns one heart, two if at most two drops were
 none were. Your best is kept in the browser. Add `?seed=7` to the address to get the same guests and
 wishes each time.
 
+## A press that's a moment late
+
+- **A press is late** if it comes within a quarter of a second after a gold gaze ends, and lands on
+  the same guest. That holds at every ball, for keys, clicks and taps alike.
+- **The guest looks back,** and falls for the one that their gold gaze was on. It's an ordinary splash
+  in all else. It costs one drop, does for the wishes what that gaze said it would, and counts for
+  hearts, the rosette and the paper.
+- If by then the guest's gaze is gold again, or says that it would grant a wish, the press isn't late.
+  It takes what they see now, as every other press does.
+- Only gold gazes are forgiven, and only the latest one. Any splash ends the allowance, and a gaze
+  that ends in a splash leaves none.
+- The quarter second runs on the party's clock, and ends with the night.
+- Nothing shows it. The arrow and the words beside Splash are always about what the guest sees now.
+
 ## The hostess's wishes
 
 - **A match,** "A must adore B", is granted while A adores B. B adoring A doesn't count. **A feud,**
