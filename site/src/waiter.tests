@@ -91,8 +91,9 @@ test "pressing without looking doesn't win" {
 
 // While everyone is wanted, it's chance whom he hurries past. The next test has only one to find.
 test "left alone, the waiter laps the room, and doesn't stay with the same few guests" {
+  set_time_limit(4m)
   var laps = List<F64>()
-  for seed in 0..3 {
+  for seed in 0..100 {
     var party = Party(:soiree, seed), offered = Set<Int>(), turned = 0.0
     var before = party.floor.waiter.position.angle()
     while goes_on(edit party) {
@@ -105,7 +106,10 @@ test "left alone, the waiter laps the room, and doesn't stay with the same few g
     laps.push(turned / tau)
   }
 
-  expect laps.sum() / 3.0 > 2.0 and laps.all(count => count > 1.9)
+  expect laps.sum() / 100.0 > 2.05
+
+  // A few long nights mustn't make up for many short ones.
+  expect laps.count(count => count > 1.9) >= 95
 }
 
 test "he comes back for a guest who's been left courting something" {
