@@ -34,7 +34,7 @@ test "the ballroom is painted" {
   expect tab.color_at(css("#ballroom"), box.width / 2.0, box.height / 2.0).a == 255
 }
 
-test "a splash does what the words beside the button said that it would" {
+test "a splash that isn't late does what the words beside the button said that it would" {
   set_time_limit(2m)
   tab = start_ball()
   for drops in reverse 5..10 {
@@ -187,6 +187,8 @@ test "the largest ball's paper has a notice for all twelve, with each thing that
     tab.press("space")
   }
 
+  // The first press comes just after a gold gaze, and it's the only one that's late.
+  splashes[0] = ("The Widow Thrice", "mr. dactyl")
   wait(4s)
   (names, stories) = (tab.texts(css(".notices b")), tab.texts(css(".notices li")))
   expect names.size == 12 and names.sorted() == tab.texts(css(".guests b")).sorted()
@@ -232,6 +234,7 @@ test "a wasted drop costs a heart, but a better night isn't forgotten" {
   tab = start_ball()
   tab.store(:local, "diary", `{"ratings":{"vicarage":3}}`)
   expect becomes_true(30s, () => text_of(tab, "#seen") == "The coat rack")
+  wait(300ms)  // Any sooner, and the gold gaze that came before would be forgiven.
   tab.press("space")
   win(tab)
   expect tab.attribute(css(".paper .rating"), "aria-label") == "2 of 3 hearts"

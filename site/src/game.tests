@@ -1,7 +1,7 @@
 // Whole nights with the hostess, played on the page. Each seed is one where the guests who are
 // needed soon come to the tray.
 import test_tabs { BrowserTab, becomes_true, css, open_tab, wait }
-import ./app { leave_card, ratings, text_of }
+import ./app { leave_card, open_on_phone, ratings, text_of }
 import ./party { lettered }
 import ./words { capitalized }
 
@@ -185,4 +185,65 @@ test "the last rosette brings the farewell just once, and a lost night takes not
   expect night.read_paper().starts_with("0 of 3 hearts, No rosette") and not night.has_farewell()
   tab.reload()
   expect season(tab) == "1* 3* 3* 3* 3*" and tab.is_visible("The season is complete")
+}
+
+// Plays up to a moment that's counted from the start of play.
+fn begin_and_wait(tab: BrowserTab, ball: Ball, seed: Int, time: Duration) -> Night {
+  tab.set_frame_rate(20)
+  night = begin_in(tab, ball, seed)
+  wait(time - 500ms)
+  night
+}
+
+fn Night.crush_of(self, name: Str) -> Text {
+  rows = @tab.texts(css(".guests li"))
+  rows.filter_map(row => Text(try row.strip_prefix("{name} adores "))).join("|")
+}
+
+test "a late press counts for the wish, the hearts, the rosette and the paper" {
+  set_time_limit(3m)
+  night = begin_and_wait(open_with_seed(3), :vicarage, 3, 3100ms)
+  expect text_of(night.tab, "#nearest, #seen") == "The Widow Thrice|The wallpaper"
+  expect night.advice() == "Is looking at"
+  night.tab.press("space")
+  expect night.crush_of("The Widow Thrice") == "Mr. Dactyl" and night.standing() == "Granted"
+  expect text_of(night.tab, "#drops") == "9 drops"
+  for _ in 0..3 {
+    expect becomes_true(60s, () => night.tab.is_visible(gold))
+    night.tab.press("space")
+  }
+
+  expect night.read_paper() == "3 of 3 hearts, Rosette earned, yes"
+  [notice] = night.tab.texts(css(".notices li")).filter(story => story.starts_with("The Widow"))
+    else panic("she should have one notice")
+  expect notice.contains("Mr. Dactyl") and not notice.contains("wallpaper")
+}
+
+test "keys, clicks and taps are all forgiven for a quarter of a second, and no longer" {
+  set_time_limit(2m)
+  way = each("key", "click on the room", "click on Splash", "tap on the room", "tap on Splash")
+  (time, crush, standing) =
+    each((3100ms, "Mr. Dactyl", "Granted"), (3250ms, "the wallpaper", "Not granted"))
+  night = begin_and_wait(open_on_phone(390, 664, "/?seed=3"), :vicarage, 3, time)
+  target = css(if way.ends_with("room") { "#ballroom" } else { "#splash" })
+  if way == "key" {
+    night.tab.press("space")
+  } else if way.starts_with("click") {
+    night.tab.click(target)
+  } else {
+    night.tab.tap(target)
+  }
+
+  expect night.crush_of("The Widow Thrice") == crush and night.standing() == standing
+  expect text_of(night.tab, "#drops") == "9 drops"
+}
+
+test "a late press that spoils a feud shows on the dance card" {
+  set_time_limit(2m)
+  night = begin_and_wait(open_with_seed(33), :soiree, 33, 2950ms)
+  expect text_of(night.tab, "#nearest, #seen") == "Madame Vibrato|The grandfather clock"
+  expect night.advice() == "Is looking at" and night.standing() == "Not granted|Granted"
+  night.tab.press("space")
+  expect night.crush_of("Madame Vibrato") == "the Widow Thrice"
+  expect night.standing() == "Not granted|Not granted"
 }

@@ -13,6 +13,12 @@ import ./vector { Vector }
 import ./waiter { Rounds }
 import ./wishes { Effect, Wish }
 
+// A press is forgiven for this long after a gold gaze ends.
+const allowance_seconds = 0.25
+
+// `ends` is when the gaze ended, or will end if it lasts no longer.
+type GoldGaze { guest: Int, other: Int, ends: F64 }
+
 pub data Splash { guest: Int, thing: Thing, seconds: F64 }
 pub type Ending = ring_closed | potion_spent | dawn
 
@@ -27,6 +33,7 @@ pub type Party {
   pub readonly ending: Ending? = none,
   pub readonly good_matches: List<List<Int>>,
   pub readonly rounds: Rounds = Rounds(),
+  latest_gold: GoldGaze? = none,
   rng: Rng,
 }
   claim @floor.guests.size == @hearts.crushes.size > 0
@@ -45,6 +52,7 @@ pub type Party {
   claim every guest, crush in @hearts.crushes { crush == history(@splashes, guest).last() }
   // The hints are never out of date.
   claim matchmaking.is_advice_for(@good_matches, @hearts)
+  claim if @latest_gold is some(gaze) { matchmaking.would_help(@hearts, gaze.guest, gaze.other) }
   // No guest is named in two wishes, and there's a ring of the whole party that grants them all.
   claim wishes.name_different_guests(@wishes, @ball.guest_count)
   claim wishes.can_all_be_granted(@wishes, @ball.guest_count)
@@ -122,6 +130,17 @@ pub fn Party.wish_at_stake(self) -> Effect? {
   if wish.is_granted(after) { :grants } else { :spoils }
 }
 
+// If a press now would be late, this gives the one that the gold gaze was on.
+fn Party.late_match(self) -> Int? {
+  gaze = try @latest_gold
+  if gaze.guest != @floor.nearest_guest() { return none }
+
+  // The extra half step keeps rounding from deciding the last moment.
+  if @seconds - gaze.ends > allowance_seconds + step_seconds / 2.0 { return none }
+  if @is_good_moment() or @wish_at_stake() == Effect.grants { return none }
+  gaze.other
+}
+
 // Splashes the guest who's nearest the waiter. Once the night is over, it does nothing.
 pub fn Party.splash(edit self) -> Splash? {
   claim (result is none) == (old @ending is not none)
@@ -135,7 +154,14 @@ pub fn Party.splash(edit self) -> Splash? {
       })
   }
 
-  claim if result is some(splash) { @floor.is_first_in_sight(splash.guest, splash.thing) }
+  claim if result is some(splash) {
+    if old @late_match() is some(other) {
+      splash.thing == :guest(other)
+    } else {
+      @floor.is_first_in_sight(splash.guest, splash.thing)
+    }
+  }
+
   claim if result is some(splash) {
     every guest, crush in @hearts.crushes {
       if guest == splash.guest {
@@ -152,7 +178,9 @@ pub fn Party.splash(edit self) -> Splash? {
   }
 
   // For the guest at the tray, what was said of the wishes is just what comes about.
-  claim if result is some(splash) and old @rounds.guest_at_tray() == splash.guest {
+  claim if result is some(splash)
+      and old @rounds.guest_at_tray() == splash.guest
+      and old @late_match() is none {
     (old @wish_at_stake() == Effect.grants)
         == wishes.is_newly_granted(@wishes, old @hearts, @hearts)
       and (old @wish_at_stake() == Effect.spoils)
@@ -161,7 +189,14 @@ pub fn Party.splash(edit self) -> Splash? {
 
   if @ending is not none { return none }
   guest = @floor.nearest_guest()
-  splash = Splash { guest, thing: @floor.first_in_sight(guest), seconds: @seconds }
+  thing = if @late_match() is some(other) {
+    Thing.guest(other)
+  } else {
+    @floor.first_in_sight(guest)
+  }
+
+  splash = Splash { guest, thing, seconds: @seconds }
+  @latest_gold = none
   @hearts.fall_for(guest, splash.thing)
   @splashes.push(splash)
   @good_matches = matchmaking.good_matches(@hearts)
@@ -184,6 +219,10 @@ pub fn Party.step(edit self) {
   footwork.make_room(edit @floor)
   @rounds.step(edit @floor, @good_matches, @wishes, @hearts, @ball.glance)
   if @ending is none and @seconds >= @ball.seconds { @ending = :dawn }
+  guest = @floor.nearest_guest()
+  if @is_good_moment() and @floor.first_in_sight(guest) is :guest(other) {
+    @latest_gold = GoldGaze { guest, other, ends: @seconds + step_seconds }
+  }
 }
 
 // A closed ring earns one heart, or two with no more than two drops wasted, or three with none.

@@ -161,3 +161,145 @@ test "a splash at the tray grants or spoils a wish just when that was said" {
     if party.is_good_moment() { party = after }
   }
 }
+
+fn party_at(ball: Ball, seed: Int, seconds: F64) -> Party {
+  var party = Party(ball, seed)
+  while party.seconds < seconds - 0.001 { party.step() }
+  party
+}
+
+fn named(party: Party, character: Character) -> Thing {
+  :guest(party.roster.find(character) else panic("{character.name} isn't here"))
+}
+
+fn in_sight(party: Party) -> Thing { party.floor.first_in_sight(party.floor.nearest_guest()) }
+
+// Presses, and gives what the guest fell for.
+fn press(edit party: Party, character: Character) -> Thing {
+  splash = party.splash() else panic("the night is over")
+  expect party.roster[splash.guest] == character
+    and party.hearts.crushes[splash.guest] == splash.thing
+  splash.thing
+}
+
+// With seed 3, the Widow's gold gaze on Mr. Dactyl ends at 2.9.
+test "a press up to a quarter of a second late takes the gold gaze, and grants its wish" {
+  var party = party_at(:vicarage, 3, each(2.9, 3.1, 3.15))
+  expect in_sight(party) == :wallpaper and party.wish_at_stake() is none
+  expect not party.is_good_moment()
+  expect press(edit party, :widow) == named(party, :poet)
+  expect granted(party) == [true] and party.drops_left() == 9
+}
+
+test "a press that's any later takes the wallpaper" {
+  var party = party_at(:vicarage, 3, each(3.15 + step_seconds, 3.25))
+  expect press(edit party, :widow) == :wallpaper and granted(party) == [false]
+}
+
+test "a look that wasn't gold isn't forgiven" {
+  expect in_sight(party_at(:vicarage, 3, 5.4)) == :prop(:fern)
+  var party = party_at(:vicarage, 3, 5.55)
+  expect press(edit party, :widow) == :wallpaper
+}
+
+test "a late press takes the latest gold gaze, and not the furniture that's in sight" {
+  var party = party_at(:vicarage, 3, 7.65)
+  expect in_sight(party) == :prop(:coat_rack)
+  expect press(edit party, :widow) == named(party, :soprano)
+}
+
+test "a gaze that's gold again is taken, even if the one before would have granted a wish" {
+  expect party_at(:vicarage, 5, 3.0).wish_at_stake() == Effect.grants
+  var party = party_at(:vicarage, 5, 3.2)
+  expect party.is_good_moment()
+  expect press(edit party, :bishop) == named(party, :widow) and granted(party) == [false]
+}
+
+test "a late press spoils the wish that its gaze said it would" {
+  expect party_at(:soiree, 33, 2.75).wish_at_stake() == Effect.spoils
+  var party = party_at(:soiree, 33, 2.95)
+  expect in_sight(party) == :prop(:clock) and granted(party) == [false, true]
+  expect press(edit party, :soprano) == named(party, :widow) and granted(party) == [false, false]
+}
+
+test "a splash leaves no allowance, whether it was in time or late" {
+  var party = party_at(:vicarage, 3, each(2.85, 2.95))
+  expect press(edit party, :widow) == named(party, :poet)
+
+  // She'd still be facing him otherwise, and the second press would tell nothing.
+  party.floor.guests[party.floor.nearest_guest()].facing += 0.5
+  expect press(edit party, :widow) == :wallpaper and party.drops_left() == 8
+}
+
+test "after a late press, the guest looks back" {
+  var party = party_at(:vicarage, 3, 3.15)
+  beloved = press(edit party, :widow)
+  for _ in 0..10 { party.step() }
+  expect party.floor.first_in_sight(party.splashes[0].guest) == beloved
+}
+
+test "the allowance ends with the night" {
+  var party = party_at(:vicarage, 3, 2.0)
+  party.seconds = party.ball.seconds - 0.95
+  while goes_on(edit party) and party.is_good_moment() {}
+  expect party.ending is none and party.late_match() is not none
+  while goes_on(edit party) {}
+  expect party.splash() is none and party.drops_left() == 10
+}
+
+// What the player was shown at one step.
+type Frame { guest: Int, seen: Thing, is_gold: Bool, stake: Effect? }
+
+fn frame(party: Party) -> Frame {
+  Frame {
+    guest: party.floor.nearest_guest(),
+    seen: in_sight(party),
+    is_gold: party.is_good_moment(),
+    stake: party.wish_at_stake(),
+  }
+}
+
+// A plain model of the rule. Given each frame since the last splash, it picks the one that a press
+// acts on, and says why.
+fn frame_taken(frames: [Frame]) -> (Frame, Text) {
+  now = frames[frames.size - 1]
+  if now.is_gold { return (now, "gold") }
+  gold_at = frames.find_last_where(shown => shown.is_gold) else return (now, "no gold")
+  steps_since_it_ended = (frames.size - 1) - (gold_at + 1)
+  if steps_since_it_ended > 15 { return (now, "too late") }
+  if frames[gold_at].guest != now.guest { return (now, "another guest") }
+  if now.stake == Effect.grants { return (now, "would grant") }
+  (frames[gold_at], "late")
+}
+
+test "at every step of a night, a press does what the plain model says" {
+  set_time_limit(4m)
+  var reasons = Set<Text>()
+  for ball in Ball.all {
+    for seed in 0..4 {
+      var party = Party(ball, seed), frames = List<Frame>(), rng = random.new(seed)
+      while goes_on(edit party) and party.ending is none {
+        frames.push(frame(party))
+        (taken, reason) = frame_taken(frames)
+        reasons.add(reason)
+        var after = copy party, crushes = copy party.hearts.crushes
+        _ = after.splash()
+        crushes[taken.guest] = taken.seen
+        expect after.hearts.crushes == crushes and after.drops_left() == party.drops_left() - 1
+        if reason == "late" {
+          gain = granted(after).count(is_so => is_so) - granted(party).count(is_so => is_so)
+          expect (taken.stake == Effect.grants) == (gain > 0)
+          expect (taken.stake == Effect.spoils) == (gain < 0)
+        }
+
+        // Most of the presses that are kept come on gold or just after it.
+        if rng.below(if reason == "gold" or reason == "late" { 100 } else { 1500 }) == 0 {
+          party = after
+          frames.clear()
+        }
+      }
+    }
+  }
+
+  expect reasons.size == 6
+}

@@ -64,6 +64,19 @@ test "someone who chooses among the gold gazes earns the rosette on 19 nights in
   expect rosettes >= 38
 }
 
+test "someone who takes 0.35 to 0.65 seconds to react wins 19 nights in 20" {
+  set_time_limit(4m)
+  ball = each(Ball.all)
+  var wins = 0
+  for seed in 0..100 {
+    var party = Party(ball, seed)
+    play(edit party, 0.5, seed)
+    if party.ending == Ending.ring_closed { wins += 1 }
+  }
+
+  expect wins >= 95
+}
+
 test "someone with quick reactions can close the ring at every ball" {
   set_time_limit(2m)
   seed = each(0..6)
