@@ -50,7 +50,7 @@ pub type Party {
   // them.
   claim every splash in @splashes { 0 <= splash.guest < @hearts.crushes.size }
   claim every guest, crush in @hearts.crushes { crush == history(@splashes, guest).last() }
-  // The hints are never out of date.
+  // The hints are never out of date, and nor is the gaze that a late press would take.
   claim matchmaking.is_advice_for(@good_matches, @hearts)
   claim if @latest_gold is some(gaze) { matchmaking.would_help(@hearts, gaze.guest, gaze.other) }
   // No guest is named in two wishes, and there's a ring of the whole party that grants them all.
@@ -64,7 +64,7 @@ pub spec fn history(splashes: [Splash], guest: Int) -> [Thing] {
 
 pub fn Party.new(ball: Ball, seed: Int, has_hostess: Bool = true) -> Party {
   claim result.ball == ball and result.seconds == 0.0
-  claim result.splashes.is_empty() and result.ending is none
+  claim result.splashes.is_empty() and result.ending is none and result.latest_gold is none
   claim result.wishes == if has_hostess { wishes.draw(ball, seed) } else { [] }
 
   var rng = random.new(seed)
@@ -130,14 +130,29 @@ pub fn Party.wish_at_stake(self) -> Effect? {
   if wish.is_granted(after) { :grants } else { :spoils }
 }
 
+// The gaze is gold just now, and is first in that guest's sight.
+spec fn Party.is_showing(self, gaze: GoldGaze) -> Bool {
+  @is_good_moment()
+    and gaze.guest == @floor.nearest_guest()
+    and @floor.first_in_sight(gaze.guest) == :guest(gaze.other)
+}
+
 // If a press now would be late, this gives the one that the gold gaze was on.
 fn Party.late_match(self) -> Int? {
+  claim (result is not none)
+    == (@latest_gold is some(gaze)
+      and gaze.guest == @floor.nearest_guest()
+      and @seconds - gaze.ends <= 0.25 + step_seconds / 2.0
+      and not @is_good_moment()
+      and @wish_at_stake() != Effect.grants)
+  claim if result is not none { result == @latest_gold?.other }
+
   gaze = try @latest_gold
   if gaze.guest != @floor.nearest_guest() { return none }
 
   // The extra half step keeps rounding from deciding the last moment.
-  if @seconds - gaze.ends > allowance_seconds + step_seconds / 2.0 { return none }
-  if @is_good_moment() or @wish_at_stake() == Effect.grants { return none }
+  is_soon_enough = @seconds - gaze.ends <= allowance_seconds + step_seconds / 2.0
+  if not is_soon_enough or @is_good_moment() or @wish_at_stake() == Effect.grants { return none }
   gaze.other
 }
 
@@ -162,6 +177,13 @@ pub fn Party.splash(edit self) -> Splash? {
     }
   }
 
+  // Whoever presses on gold or on a tick gets what they were shown, whatever came just before.
+  claim if result is some(splash)
+      and (old @is_good_moment() or old @wish_at_stake() == Effect.grants) {
+    @floor.is_first_in_sight(splash.guest, splash.thing)
+  }
+
+  claim if result is not none { @latest_gold is none }
   claim if result is some(splash) {
     every guest, crush in @hearts.crushes {
       if guest == splash.guest {
@@ -173,7 +195,7 @@ pub fn Party.splash(edit self) -> Splash? {
   }
 
   claim if result is some(splash) { identical(@splashes, old @splashes + [splash]) }
-  claim if result is not none and old @is_good_moment() {
+  claim if result is not none and (old @is_good_moment() or old @late_match() is not none) {
     matchmaking.splashes_needed(@hearts) < matchmaking.splashes_needed(old @hearts)
   }
 
@@ -206,12 +228,47 @@ pub fn Party.splash(edit self) -> Splash? {
   splash
 }
 
+// Only the claims below use this, since a claim can't edit a party.
+fn splashed(party: Party) -> Party {
+  var after = copy party
+  _ = after.splash()
+  after
+}
+
+// A late press comes out just as one on the gaze itself would have, `then`. The steps in between
+// leave alone all that's required here to be the same.
+pub proof fn late_is_as_if_in_time(then: Party, now: Party) {
+  require now.late_match() is not none, now.latest_gold is some(gaze) and then.is_showing(gaze)
+  require then.ending is none, now.ending is none, now.ball == then.ball
+  require identical(now.hearts, then.hearts), identical(now.splashes, then.splashes)
+  require identical(now.wishes, then.wishes)
+
+  spec in_time = splashed(then)
+  spec late = splashed(now)
+  claim identical(late.hearts, in_time.hearts) and late.drops_left() == in_time.drops_left()
+  claim late.ending == in_time.ending and late.rating() == in_time.rating()
+  claim late.earns_rosette() == in_time.earns_rosette()
+  claim (then.wish_at_stake() == Effect.grants)
+    == wishes.is_newly_granted(now.wishes, now.hearts, late.hearts)
+  claim (then.wish_at_stake() == Effect.spoils)
+    == wishes.is_newly_granted(now.wishes, late.hearts, now.hearts)
+}
+
 // Lets a moment pass. The dancing goes on after the night has been decided.
 pub fn Party.step(edit self) {
   claim identical(@hearts, old @hearts) and identical(@splashes, old @splashes)
   claim if old @ending is not none { @ending == old @ending }
   claim @ball == old @ball and identical(@seconds, old @seconds + step_seconds)
   claim identical(@wishes, old @wishes)
+
+  // Only a gold gaze is remembered, and only the latest.
+  claim if @is_good_moment() {
+    @latest_gold is some(gaze)
+      and @is_showing(gaze)
+      and identical(gaze.ends, @seconds + step_seconds)
+  } else {
+    identical(@latest_gold, old @latest_gold)
+  }
 
   @seconds += step_seconds
   footwork.move_cat(edit @floor, @seconds)
