@@ -113,9 +113,15 @@ pub fn Party.is_good_moment(self) -> Bool {
       and @floor.first_in_sight(nearest) is :guest(other)
       and matchmaking.would_help(@hearts, nearest, other))
 
-  guest = @floor.nearest_guest()
-  if @rounds.guest_at_tray() != guest { return false }
-  @floor.first_in_sight(guest) is :guest(other) and @good_matches[guest].has(other)
+  @gold_gaze() is not none
+}
+
+fn Party.gold_gaze(self) -> GoldGaze? {
+  guest = try @rounds.guest_at_tray()
+  if @floor.nearest_guest() != guest { return none }
+  :guest(other) = @floor.first_in_sight(guest) else return none
+  if not @good_matches[guest].has(other) { return none }
+  GoldGaze { guest, other, ends: @seconds + step_seconds }
 }
 
 // Says what splashing the guest at the tray would do for the hostess, whether or not it's a good
@@ -276,10 +282,7 @@ pub fn Party.step(edit self) {
   footwork.make_room(edit @floor)
   @rounds.step(edit @floor, @good_matches, @wishes, @hearts, @ball.glance)
   if @ending is none and @seconds >= @ball.seconds { @ending = :dawn }
-  guest = @floor.nearest_guest()
-  if @is_good_moment() and @floor.first_in_sight(guest) is :guest(other) {
-    @latest_gold = GoldGaze { guest, other, ends: @seconds + step_seconds }
-  }
+  if @gold_gaze() is some(gaze) { @latest_gold = gaze }
 }
 
 // A closed ring earns one heart, or two with no more than two drops wasted, or three with none.
