@@ -75,13 +75,18 @@ wishes each time.
 
 These are proved, for every call that returns:
 
-- **Each guest adores at most one thing,** and never themself. It's what they saw at their last
-  splash. A splash replaces that guest's attachment and nobody else's, and the passing of time
+- **Each guest adores at most one thing,** and never themself. It's what their last splash had them
+  fall for. A splash replaces that guest's attachment and nobody else's, and the passing of time
   changes none.
 - **A splash lands on the nearest guest.** No other is closer to the waiter in a straight line.
 - **The choice is the nearest thing in their line of sight,** out of all the guests, the props and
   the waiter, each a disc of its own size. The line ends on that thing's edge, and passes through
-  nothing on the way. It's the wallpaper only when the line meets nothing.
+  nothing on the way. It's the wallpaper only when the line meets nothing. A late press takes what
+  was nearest in the last moment of the gold gaze, and any other takes what's nearest now.
+- **A press is late just when it's described so above,** give or take half of the clock's step, which
+  is a sixtieth of a second. One on gold or on a tick never is, and nor is one straight after a splash.
+- **A late press comes out as one on its gold gaze would have:** the same attachments, drops, ending,
+  hearts and rosette, and just what that gaze said of the wishes.
 - **Only guests in a closed loop count toward the ring,** and no closed loop is larger than the ring.
   The night is won exactly when the whole party is in it.
 - Otherwise the night ends when the last drop is poured or the time is up, and no sooner. No more
@@ -89,7 +94,7 @@ These are proved, for every call that returns:
 - **The column has one notice for each guest,** which holds just what they fell for, in order, and
   ends with what they adore. The list of those that they gave up leaves out only repeats in a row.
 - A good moment is one when the guest at the tray is the nearest, and sees a guest who would lower
-  the count of splashes needed. A splash then does lower it.
+  the count of splashes needed. A splash then does lower it, and so does a late one.
 - A night earns the hearts that are described above, and recording it never lowers the best rating
   of any ball.
 - **A night's wishes can all be granted together in one ring of the whole party.** Each ball draws
@@ -98,7 +103,8 @@ These are proved, for every call that returns:
 - **A night earns the rosette exactly when the ring closes with every wish granted.** Recording it
   adds that ball's rosette and takes none away, and calls for the farewell only if it's new and makes
   five.
-- Splashing the guest at the tray grants a wish, or spoils one, exactly when the rules said it would.
+- Unless the press is late, splashing the guest at the tray grants a wish, or spoils one, exactly when
+  the rules say it would.
 - The ball that's suggested is the one described above.
 
 The proofs stop here:
@@ -118,15 +124,20 @@ These are only tested too:
 
 - Sight agrees with walking forward until you touch something, in drawn rooms. Each thing's width is
   checked from the far wall.
-- Guests follow and face what they adore, loops dance, and everyone stays in the room.
+- Guests follow and face what they adore, loops dance, and everyone stays in the room. A guest looks
+  back after a late press.
+- The quarter second's last step counts, and the next one doesn't. A press at every step of twenty
+  nights agrees with a plain model of the rule.
+- Left alone at the Rose Soirée, the waiter averages more than 2.05 laps over 100 nights.
 - The waiter gives second chances, and an eye rests on its intended for two glances.
 - Two simulated players react in about a quarter of a second, on 40 nights at each ball. One takes
   every gold gaze, and wins at least 19 in 20. The other chooses among them, and earns the rosette as
-  often.
-- The keys, taps, pause, scores, hostess's card, dance card, paper, farewell and saved hearts and
-  rosettes, in page tests. Those include hearts from before there were wishes, and a second tab that
-  saves during a night. Others read the guests, badges, gold hearts, gaze and ribbons back from the
-  canvas, and check that it's never a frame behind.
+  often. A third takes every gold gaze in 0.35 to 0.65 seconds, and wins at least 95 of 100 nights at
+  each ball. Pressing every three seconds without looking loses six nights out of six at the Soirée.
+- The keys, taps, late presses, pause, scores, hostess's card, dance card, paper, farewell and saved
+  hearts and rosettes, in page tests. Those include hearts from before there were wishes, and a second
+  tab that saves during a night. Others read the guests, badges, gold hearts, gaze and ribbons back
+  from the canvas, and check that it's never a frame behind.
 - A key that's held down acts once, and a touch that scrolls or zooms pours nothing.
 - The room, the scores and the controls fit in windows from about 320 to 1,000 pixels wide.
 
@@ -147,6 +158,11 @@ afresh. The rosettes are saved apart from them.
 - The crowd parts for a good match while the eye of the guest at the tray rests on them.
 - On its way to the intended, an eye skips everything but good matches. If no gaze would be gold, the
   waiter leaves as soon as that look is over.
+- A gold gaze is forgiven however it ended, even if the waiter has moved on, or someone has walked
+  across it and is still in the way. That's the one exception to the brief's "always the nearest thing
+  in their line of sight", which a late press takes as it was a moment ago.
+- A late press that ends the night stops the clock as it comes, and the paper reports that time.
+- A pause doesn't use up the quarter second, but the 0.4 seconds after it do.
 - A guest who's only passing gets no word on the wishes, just as they get no gold.
 - Space, Enter, Escape, or a click or tap anywhere leaves the hostess's card. None counts for its
   first 0.4 seconds, so that a double click on Play doesn't throw it away.
