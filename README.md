@@ -73,7 +73,7 @@ wishes each time.
 
 ## The rules that it keeps
 
-These are proved, for every call that returns:
+These are proved, within the limits that are listed after them:
 
 - **Each guest adores at most one thing,** and never themself. It's what their last splash had them
   fall for. A splash replaces that guest's attachment and nobody else's, and the passing of time
@@ -83,46 +83,49 @@ These are proved, for every call that returns:
   the waiter, each a disc of its own size. The line ends on that thing's edge, and passes through
   nothing on the way. It's the wallpaper only when the line meets nothing. A late press takes what
   was nearest in the last moment of the gold gaze, and any other takes what's nearest now.
-- **A press is late just when it's described so above,** give or take half of the clock's step, which
-  is a sixtieth of a second. One on gold or on a tick never is, and nor is one straight after a splash.
-- **A late press comes out as one on its gold gaze would have:** the same attachments, drops, ending,
-  hearts and rosette, and just what that gaze said of the wishes.
+- **A press is late exactly when the rules above say so,** with the quarter second measured to the
+  nearest sixtieth. A press on gold or on a tick is never late, and nor is one straight after a splash.
+- **A late press has the same result as one in time:** the same attachments, drops, ending, hearts
+  and rosette. It does for the wishes just what the gold gaze said it would.
 - **Only guests in a closed loop count toward the ring,** and no closed loop is larger than the ring.
   The night is won exactly when the whole party is in it.
-- Otherwise the night ends when the last drop is poured or the time is up, and no sooner. No more
+- A night that isn't won ends when the last drop is poured or the time is up, and no sooner. No more
   drops are poured than the glass holds, and none after the night has ended.
 - **The column has one notice for each guest,** which holds just what they fell for, in order, and
-  ends with what they adore. The list of those that they gave up leaves out only repeats in a row.
-- A good moment is one when the guest at the tray is the nearest, and sees a guest who would lower
-  the count of splashes needed. A splash then does lower it, and so does a late one.
+  ends with what they adore. Falling for the same thing twice running is told once.
+- **Gold means that a splash would help,** by the game's count of the splashes still needed to close
+  the ring. A gaze is gold exactly when the guest at the tray is the nearest, and falling for the one
+  they see would lower that count. A press on gold does lower it, and so does a late one.
 - A night earns the hearts that are described above, and recording it never lowers the best rating
   of any ball.
-- **A night's wishes can all be granted together in one ring of the whole party.** Each ball draws
-  its number of matches and feuds, no guest is named in two, and no splash or passing of time changes
-  them. A match and a feud are granted just as described above.
+- **A night's wishes never clash:** some ring of the whole party grants them all. Each ball has its
+  number of matches and feuds, no guest is named in two, and they stay fixed through the night. A
+  match and a feud are granted just as described above.
 - **A night earns the rosette exactly when the ring closes with every wish granted.** Recording it
-  adds that ball's rosette and takes none away, and calls for the farewell only if it's new and makes
-  five.
-- Unless the press is late, splashing the guest at the tray grants a wish, or spoils one, exactly when
-  the rules say it would.
+  adds that ball's rosette and takes none away. The farewell is due only for a new one that makes five.
+- Unless the press is late, a splash on the guest at the tray grants a wish exactly when there's a
+  tick, and spoils one exactly when there's a cross.
 - The ball that's suggested is the one described above.
 
 The proofs stop here:
 
-- Those on measuring allow for rounding, and are about things that are in the room. They take it that
-  a sine and a cosine give the way a guest faces. They say little of a thing that the guest is
-  standing on top of. All three are tested.
-- That the count of splashes needed is the true fewest is only tested. It's compared with a search
-  for every party of up to six, and for drawn parties of up to twelve. So "a splash on a gold gaze
-  brings the ring one splash closer" rests on those tests.
-- Putting a notice into words is only tested, with drawn nights of up to eighteen drops. So are the
+- They say what happens when the game carries on, and not that it never stops with an error.
+- Nothing proves that a night can be won in time, or its rosette earned. Whom the waiter stops for,
+  and where they look, are only tested, so a gaze that you need may be slow to come.
+- The proofs on distance and sight allow for rounding. Three things are left to tests: that everyone
+  stays in the room, that the line of sight points the way a guest faces, and what a guest sees while
+  standing on top of something.
+- That the game's count of splashes needed is the true fewest is only tested. It's compared with a
+  search for every party of up to six, and for random parties of up to twelve.
+- Putting a notice into words is only tested, with random nights of up to eighteen drops. So are the
   headline, the order of the notices and the reports on the wishes.
 - No proof covers the page: what it draws, that a press or a win reaches the rules, and that hearts
-  and rosettes reach the browser's storage and come back.
+  and rosettes reach the browser's storage and come back. A browser that's killed just after a win
+  can lose it (see REVIEWS.md).
 
 These are only tested too:
 
-- Sight agrees with walking forward until you touch something, in drawn rooms. Each thing's width is
+- Sight agrees with walking forward until you touch something, in random rooms. Each thing's width is
   checked from the far wall.
 - Guests follow and face what they adore, loops dance, and everyone stays in the room. A guest looks
   back after a late press.
