@@ -247,3 +247,12 @@ test "a late press that spoils a feud shows on the dance card" {
   expect night.crush_of("Madame Vibrato") == "the Widow Thrice"
   expect night.standing() == "Not granted|Not granted"
 }
+
+test "a press just after a gold gaze takes what the words say, if that one is now hidden" {
+  set_time_limit(2m)
+  night = begin_and_wait(open_with_seed(12), :regimental, 12, 2650ms)
+  expect text_of(night.tab, "#nearest, #seen") == "The Bishop of Snood|The harp"
+  night.tab.press("space")
+  expect night.crush_of("The Bishop of Snood") == "the harp"
+  expect text_of(night.tab, "#drops") == "13 drops"
+}

@@ -238,6 +238,16 @@ test "after a late press, the guest looks back" {
   expect party.floor.first_in_sight(party.splashes[0].guest) == beloved
 }
 
+test "a press isn't late if the one that the gold gaze was on is now hidden" {
+  (ball, seed, seconds, character, seen) = each(
+    (Ball.regimental, 12, 2.65, Character.bishop, Thing.prop(:harp)),
+    (Ball.royal, 0, 4.6, Character.poet, Thing.waiter),
+  )
+  var party = party_at(ball, seed, seconds)
+  expect in_sight(party) == seen
+  expect press(edit party, character) == seen and party.drops_left() == ball.drops - 1
+}
+
 test "the allowance ends with the night" {
   var party = party_at(:vicarage, 3, 2.0)
   party.seconds = party.ball.seconds - 0.95
