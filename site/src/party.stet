@@ -175,18 +175,16 @@ pub fn Party.splash(edit self) -> Splash? {
       })
   }
 
-  claim if result is some(splash) {
-    if old @late_match() is some(other) {
-      splash.thing == :guest(other)
-    } else {
-      @floor.is_first_in_sight(splash.guest, splash.thing)
-    }
+  // Late or not, the guest falls for the nearest thing in their line of sight as the drop lands.
+  claim if result is some(splash) { @floor.is_first_in_sight(splash.guest, splash.thing) }
+  claim if result is some(splash) and old @late_match() is some(other) {
+    splash.thing == :guest(other)
   }
 
   // Whoever presses on gold or on a tick gets what they were shown, whatever came just before.
   claim if result is some(splash)
       and (old @is_good_moment() or old @wish_at_stake() == Effect.grants) {
-    @floor.is_first_in_sight(splash.guest, splash.thing)
+    (old @floor).is_first_in_sight(splash.guest, splash.thing)
   }
 
   claim if result is not none { @latest_gold is none }
