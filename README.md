@@ -34,9 +34,11 @@ wishes each time.
 
 - **A press is late** if it comes within a quarter of a second after a gold gaze ends, and lands on
   the same guest. That holds at every ball, for keys, clicks and taps alike.
-- **The guest looks back,** and falls for the one that their gold gaze was on. It's an ordinary splash
-  in all else. It costs one drop, does for the wishes what that gaze said it would, and counts for
-  hearts, the rosette and the paper.
+- **The guest looks back** as the drop lands, and falls for the one that their gold gaze was on. It's
+  an ordinary splash in all else. It costs one drop, does for the wishes what that gaze said it would,
+  and counts for hearts, the rosette and the paper.
+- **Nobody looks back through anything.** The guest turns to face that one's middle. If something else
+  would then be first in their line of sight, they don't turn, and the press isn't late.
 - If by then the guest's gaze is gold again, or says that it would grant a wish, the press isn't late.
   It takes what they see now, as every other press does.
 - Only gold gazes are forgiven, and only the latest one. Any splash ends the allowance, and a gaze
@@ -81,8 +83,8 @@ These are proved, within the limits that are listed after them:
 - **A splash lands on the nearest guest.** No other is closer to the waiter in a straight line.
 - **The choice is the nearest thing in their line of sight,** out of all the guests, the props and
   the waiter, each a disc of its own size. The line ends on that thing's edge, and passes through
-  nothing on the way. It's the wallpaper only when the line meets nothing. A late press takes what
-  was nearest in the last moment of the gold gaze, and any other takes what's nearest now.
+  nothing on the way. It's the wallpaper only when the line meets nothing. That holds for every
+  splash as its drop lands. A late press turns that one guest first, and no splash moves anyone.
 - **A press is late exactly when the rules above say so,** with the quarter second measured to the
   nearest sixtieth. A press on gold or on a tick is never late, and nor is one straight after a splash.
 - **A late press has the same result as one in time:** the same attachments, drops, ending, hearts
@@ -127,8 +129,8 @@ These are only tested too:
 
 - Sight agrees with walking forward until you touch something, in random rooms. Each thing's width is
   checked from the far wall.
-- Guests follow and face what they adore, loops dance, and everyone stays in the room. A guest looks
-  back after a late press.
+- Guests follow and face what they adore, loops dance, and everyone stays in the room. A guest who
+  looks back faces the other's middle.
 - The quarter second's last step counts, and the next one doesn't. A press at every step of twenty
   nights agrees with a plain model of the rule.
 - Left alone at the Rose Soirée, the waiter averages more than 2.05 laps over 100 nights.
@@ -161,9 +163,8 @@ afresh. The rosettes are saved apart from them.
 - The crowd parts for a good match while the eye of the guest at the tray rests on them.
 - On its way to the intended, an eye skips everything but good matches. If no gaze would be gold, the
   waiter leaves as soon as that look is over.
-- A gold gaze is forgiven however it ended, even if the waiter has moved on, or someone has walked
-  across it and is still in the way. That's the one exception to the brief's "always the nearest thing
-  in their line of sight", which a late press takes as it was a moment ago.
+- A gold gaze is forgiven however it ended, even if the waiter has moved on. If the one that it was
+  on is now partly hidden, their middle decides: it's forgiven just when the line toward that is clear.
 - A late press that ends the night stops the clock as it comes, and the paper reports that time.
 - A pause doesn't use up the quarter second, but the 0.4 seconds after it do.
 - A guest who's only passing gets no word on the wishes, just as they get no gold.

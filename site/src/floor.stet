@@ -190,6 +190,24 @@ pub fn Floor.first_in_sight(self, guest: Int) -> Thing {
   first
 }
 
+// Gives the room as it would be if one guest turned to face the middle of another.
+pub fn Floor.with_look(self, guest: Int, other: Int) -> Floor {
+  require 0 <= guest < @guests.size, 0 <= other < @guests.size
+
+  // Nobody moves, and nobody else turns.
+  claim identical(result, Floor { ..self, guests: result.guests })
+  claim result.guests.size == @guests.size and every i, person in result.guests {
+    identical(
+      person,
+      if i == guest { Person { ..@guests[i], facing: person.facing } } else { @guests[i] },
+    )
+  }
+
+  var turned = copy self
+  turned.guests[guest].facing = (@guests[other].position - @guests[guest].position).angle()
+  turned
+}
+
 // What a guest falls for is straight ahead of them, and their line of sight ends on its edge.
 pub proof fn sight_ends_at_an_edge(floor: Floor, guest: Int) {
   require 0 <= guest < floor.guests.size

@@ -150,7 +150,8 @@ fn Party.late_match(self) -> Int? {
       and gaze.guest == @floor.nearest_guest()
       and @seconds - gaze.ends <= 0.25 + step_seconds / 2.0
       and not @is_good_moment()
-      and @wish_at_stake() != Effect.grants)
+      and @wish_at_stake() != Effect.grants
+      and @floor.with_look(gaze.guest, gaze.other).first_in_sight(gaze.guest) == :guest(gaze.other))
   claim if result is not none { result == @latest_gold?.other }
 
   gaze = try @latest_gold
@@ -159,6 +160,8 @@ fn Party.late_match(self) -> Int? {
   // The extra half step keeps rounding from deciding the last moment.
   is_soon_enough = @seconds - gaze.ends <= allowance_seconds + step_seconds / 2.0
   if not is_soon_enough or @is_good_moment() or @wish_at_stake() == Effect.grants { return none }
+  looking_back = @floor.with_look(gaze.guest, gaze.other)
+  if looking_back.first_in_sight(gaze.guest) != :guest(gaze.other) { return none }
   gaze.other
 }
 
@@ -166,8 +169,7 @@ fn Party.late_match(self) -> Int? {
 pub fn Party.splash(edit self) -> Splash? {
   claim (result is none) == (old @ending is not none)
   claim if result is none { identical(self, old self) }
-  claim identical(@floor, old @floor) and @ball == old @ball and identical(@seconds, old @seconds)
-  claim identical(@wishes, old @wishes)
+  claim @ball == old @ball and identical(@seconds, old @seconds) and identical(@wishes, old @wishes)
   claim if result is some(splash) {
     0 <= splash.guest < @floor.guests.size
       and (not any guest in 0..@floor.guests.size {
@@ -177,8 +179,12 @@ pub fn Party.splash(edit self) -> Splash? {
 
   // Late or not, the guest falls for the nearest thing in their line of sight as the drop lands.
   claim if result is some(splash) { @floor.is_first_in_sight(splash.guest, splash.thing) }
+
+  // After a late press the guest has looked back. Otherwise nobody has stirred.
   claim if result is some(splash) and old @late_match() is some(other) {
-    splash.thing == :guest(other)
+    splash.thing == :guest(other) and identical(@floor, (old @floor).with_look(splash.guest, other))
+  } else {
+    identical(@floor, old @floor)
   }
 
   // Whoever presses on gold or on a tick gets what they were shown, whatever came just before.
@@ -215,13 +221,8 @@ pub fn Party.splash(edit self) -> Splash? {
 
   if @ending is not none { return none }
   guest = @floor.nearest_guest()
-  thing = if @late_match() is some(other) {
-    Thing.guest(other)
-  } else {
-    @floor.first_in_sight(guest)
-  }
-
-  splash = Splash { guest, thing, seconds: @seconds }
+  if @late_match() is some(other) { @floor = @floor.with_look(guest, other) }
+  splash = Splash { guest, thing: @floor.first_in_sight(guest), seconds: @seconds }
   @latest_gold = none
   @hearts.fall_for(guest, splash.thing)
   @splashes.push(splash)

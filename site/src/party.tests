@@ -179,6 +179,7 @@ fn press(edit party: Party, character: Character) -> Thing {
   splash = party.splash() else panic("the night is over")
   expect party.roster[splash.guest] == character
     and party.hearts.crushes[splash.guest] == splash.thing
+  expect in_sight(party) == splash.thing
   splash.thing
 }
 
@@ -238,6 +239,17 @@ test "after a late press, the guest looks back" {
   expect party.floor.first_in_sight(party.splashes[0].guest) == beloved
 }
 
+// The cat is 16 from its middle to its edge.
+test "one who's partly hidden is forgiven just when their middle is in view" {
+  (aside, is_forgiven) = each((16.1, true), (15.9, false), (-15.9, false), (-16.1, true))
+  var party = party_at(:vicarage, 3, 3.1)
+  poet = named(party, :poet)
+  eye = party.floor.guests[party.floor.nearest_guest()].position
+  line = (party.floor.disc_of(poet)?.center else eye) - eye
+  party.floor.props[:cat] = eye + line * 0.7 + Vector.polar(line.angle() + pi / 2.0, aside)
+  expect press(edit party, :widow) == if is_forgiven { poet } else { Thing.wallpaper }
+}
+
 test "a press isn't late if the one that the gold gaze was on is now hidden" {
   (ball, seed, seconds, character, seen) = each(
     (Ball.regimental, 12, 2.65, Character.bishop, Thing.prop(:harp)),
@@ -269,9 +281,22 @@ fn frame(party: Party) -> Frame {
   }
 }
 
-// A plain model of the rule. Given each frame since the last splash, it picks the one that a press
-// acts on, and says why.
-fn frame_taken(frames: [Frame]) -> (Frame, Text) {
+// Says whether anything stands on the straight line from a guest toward the middle of a thing.
+fn is_hidden(floor: Floor, guest: Int, thing: Thing) -> Bool {
+  eye = floor.guests[guest].position
+  target = floor.disc_of(thing) else panic("a gold gaze is on a guest")
+  line = target.center - eye
+  floor.things().any(other => {
+    disc = floor.disc_of(other) else panic("it's on the floor")
+    along = (disc.center - eye).dot(line.with_length(1.0))
+    closest = eye + line.with_length(min(along, line.length() - target.radius))
+    other != thing and along > 0.0 and closest.distance_to(disc.center) <= disc.radius
+  })
+}
+
+// A plain model of the rule. Given each frame since the last splash, and the room as it is now, it
+// picks the frame that a press acts on, and says why.
+fn frame_taken(frames: [Frame], floor: Floor) -> (Frame, Text) {
   now = frames[frames.size - 1]
   if now.is_gold { return (now, "gold") }
   gold_at = frames.find_last_where(shown => shown.is_gold) else return (now, "no gold")
@@ -279,6 +304,7 @@ fn frame_taken(frames: [Frame]) -> (Frame, Text) {
   if steps_since_it_ended > 15 { return (now, "too late") }
   if frames[gold_at].guest != now.guest { return (now, "another guest") }
   if now.stake == Effect.grants { return (now, "would grant") }
+  if is_hidden(floor, now.guest, frames[gold_at].seen) { return (now, "hidden") }
   (frames[gold_at], "late")
 }
 
@@ -290,12 +316,13 @@ test "at every step of a night, a press does what the plain model says" {
       var party = Party(ball, seed), frames = List<Frame>(), rng = random.new(seed)
       while goes_on(edit party) and party.ending is none {
         frames.push(frame(party))
-        (taken, reason) = frame_taken(frames)
+        (taken, reason) = frame_taken(frames, party.floor)
         reasons.add(reason)
         var after = copy party, crushes = copy party.hearts.crushes
         _ = after.splash()
         crushes[taken.guest] = taken.seen
         expect after.hearts.crushes == crushes and after.drops_left() == party.drops_left() - 1
+        expect in_sight(after) == taken.seen
         if reason == "late" {
           gain = granted(after).count(is_so => is_so) - granted(party).count(is_so => is_so)
           expect (taken.stake == Effect.grants) == (gain > 0)
@@ -311,5 +338,5 @@ test "at every step of a night, a press does what the plain model says" {
     }
   }
 
-  expect reasons.size == 6
+  expect reasons.size == 7
 }
