@@ -1,4 +1,5 @@
 import random
+import ./cast { Character }
 import ./matchmaking { search_for_ring, splashes_needed }
 import ./party {
   Ending, Party, arrange, arrange_all, expect_all_in_the_room, goes_on, lettered, let_pass,
@@ -6,6 +7,7 @@ import ./party {
 import ./season { Ball }
 import ./things { Thing }
 import ./vector { turn_toward }
+import ./wishes { Effect }
 
 // Plays as a person would, who presses a little while after the moment looks good. They hold back
 // only if it passes soon enough for them to notice. One who `is_choosy` has the rosette in mind.
@@ -230,4 +232,33 @@ test "with no gold gaze to offer, he stops only for one who adores their enemy o
   }
 
   expect offered == Set.of(wanted.bytes.map(letter => lettered(party, letter)))
+}
+
+// Plays a night as far as the last of these presses.
+fn after_presses(ball: Ball, seed: Int, times: [F64]) -> Party {
+  var party = Party(ball, seed)
+  for time in times {
+    while party.seconds < time - 0.001 { party.step() }
+    _ = party.splash()
+  }
+
+  party
+}
+
+test "a guest who's fallen for the wrong one gets a tick within a minute, and a press then grants it" {
+  (seed, times, admirer, beloved) = each(
+    (9, [1.5, 3.7][..], Character.bishop, Character.colonel),
+    (23, [1.6, 3.0][..], Character.duchess, Character.soprano),
+    (994, [1.5][..], Character.admiral, Character.poet),
+  )
+  var party = after_presses(:vicarage, seed, times)
+  (guest, other) = (lettered(party, 'A'), lettered(party, 'B'))
+  expect party.roster[guest] == admirer and party.roster[other] == beloved
+  deadline = party.seconds + 60.0
+  while party.wish_at_stake() != Effect.grants {
+    expect goes_on(edit party) and party.seconds <= deadline
+  }
+
+  expect party.rounds.guest_at_tray() == guest
+  expect party.splash()?.thing == Thing.guest(other) and party.wishes[0].is_granted(party.hearts)
 }
