@@ -262,3 +262,108 @@ test "a guest who's fallen for the wrong one gets a tick within a minute, and a 
   expect party.rounds.guest_at_tray() == guest
   expect party.splash()?.thing == Thing.guest(other) and party.wishes[0].is_granted(party.hearts)
 }
+
+// Lists those who should adore someone and don't, or who adore their enemy.
+fn owed_guests(party: Party) -> List<Int> {
+  var owed = List<Int>()
+  for wish in party.wishes {
+    is_feud = wish.kind == :feud
+    adores = party.hearts.crushes[wish.first] == Thing.guest(wish.second)
+    if adores == is_feud { owed.push(wish.first) }
+    if is_feud and party.hearts.crushes[wish.second] == Thing.guest(wish.first) {
+      owed.push(wish.second)
+    }
+  }
+
+  owed
+}
+
+type Tally { owed: Int = 0, missed: Int = 0 }
+
+// Lets up to a minute pass with no press. A tick counts only if it lasts long enough to be taken.
+fn Tally.wait_for_ticks(edit self, edit party: Party, guests: [Int]) {
+  if party.ending is not none or party.seconds_left() < 60.0 { return }
+  deadline = party.seconds + 60.0
+  var waiting = Set.of(guests), steps_shown = 0
+  while not waiting.is_empty() and party.seconds < deadline and goes_on(edit party) {
+    steps_shown = if party.wish_at_stake() == Effect.grants { steps_shown + 1 } else { 0 }
+    if steps_shown >= 15 { _ = waiting.swap_remove(party.floor.nearest_guest()) }
+  }
+
+  @owed += guests.size
+  @missed += waiting.size
+}
+
+fn Tally.expect_19_in_20(self) { expect @owed >= 60 and @missed * 20 <= @owed }
+
+fn after_stray_presses(ball: Ball, seed: Int) -> Party {
+  var party = Party(ball, seed), rng = random.stream(seed, 2)
+  for time in List.filled_by(1 + rng.below(3), _ => 29.0 * rng.float()).sorted() {
+    is_blind = rng.below(2) == 0
+    while party.seconds < time or not (is_blind or party.is_good_moment() or party.seconds > 29.0) {
+      party.step()
+    }
+
+    _ = party.splash()
+  }
+
+  party
+}
+
+test "after up to three presses, 19 in 20 of those who are owed a tick get it within a minute" {
+  set_time_limit(4m)
+  ball = each(Ball.all)
+  var tally = Tally {}
+  for seed in 0..100 {
+    var party = after_stray_presses(ball, seed)
+    tally.wait_for_ticks(edit party, owed_guests(party))
+  }
+
+  tally.expect_19_in_20()
+}
+
+type Tangle = behind_his_admirer | one_long_line | every_feud_spoiled | at_random
+
+// Draws who adores what, and then lets the party run for up to half a minute.
+fn tangled(ball: Ball, seed: Int, tangle: Tangle) -> Party {
+  var party = Party(ball, seed), rng = random.stream(seed, 2)
+  things = party.floor.things() + [Thing.wallpaper]
+  var crushes = List.filled_by(ball.guest_count, _ => some(things[rng.below(things.size)]))
+  match tangle {
+    :behind_his_admirer => {
+      admirer = lettered(party, 'C' + u8(rng.below(ball.guest_count - 2)))
+      crushes.fill(none)
+      crushes[admirer] = :waiter
+      crushes[lettered(party, 'A')] = :guest(admirer)
+    }
+    :one_long_line => {
+      if seed % 2 == 0 { crushes[0] = :waiter }
+      for guest in 1..crushes.size { crushes[guest] = :guest(guest - 1) }
+    }
+    :every_feud_spoiled => for wish in party.wishes.filter(wish => wish.kind == :feud) {
+      crushes[wish.first] = :guest(wish.second)
+      crushes[wish.second] = :guest(wish.first)
+    }
+    :at_random => {}
+  }
+
+  for guest, crush in crushes {
+    if crush is some(thing) and thing != :guest(guest) { arrange(edit party, guest, thing) }
+  }
+
+  let_pass(edit party, rng.below(30))
+  party
+}
+
+test "whatever anyone adores, 19 in 20 of those who are owed a tick get it within a minute" {
+  set_time_limit(4m)
+  (ball, tangle) = (each(Ball.all), each(Tangle.all))
+  var tally = Tally {}
+  for seed in 0..200 {
+    if tally.owed >= 100 { break }
+    var party = tangled(ball, seed, tangle)
+    tally.wait_for_ticks(edit party, owed_guests(party))
+  }
+
+  tally.expect_19_in_20()
+}
