@@ -65,6 +65,10 @@ wishes each time.
 - **There are second chances.** The waiter also stops for a guest who should adore someone and
   doesn't, or who adores their enemy. At the tray, a guest's eye seeks out the one that they're
   wished to adore, and rests there for twice the usual glance. Ignoring the wishes leaves time to win.
+- **With no further press, a second chance comes within a minute,** at least 19 times in 20, whatever
+  anyone adores. If 35 seconds pass with no splash and no turn at the tray for a guest who's owed one,
+  they're fetched: they're the waiter's next stop, and come to him from anywhere in the room. The one
+  who has waited longest goes first, and he stays only for that chance.
 - **Closing the ring with every wish granted earns that ball's rosette,** however many drops it took.
   It's saved at once. Hearts and rosettes are never lost.
 - The invitation suggests the first ball that hasn't been won, then the first without a rosette, and
@@ -134,7 +138,10 @@ These are only tested too:
 - The quarter second's last step counts, and the next one doesn't. A press at every step of twenty
   nights agrees with a plain model of the rule.
 - Left alone at the Rose Soirée, the waiter averages more than 2.05 laps over 100 nights.
-- The waiter gives second chances, and an eye rests on its intended for two glances.
+- The waiter gives second chances, and an eye rests on its intended for two glances. At each ball, 19
+  in 20 of those who are owed a tick get one of a quarter of a second or more within a minute. That's
+  tried on 100 nights with up to three stray presses, and on four kinds of tangle, such as a whole
+  party that trails after the waiter. Spoiling every wish leaves time to win the Soirée and the Royal Ball.
 - Two simulated players react in about a quarter of a second, on 40 nights at each ball. One takes
   every gold gaze, and wins at least 19 in 20. The other chooses among them, and earns the rosette as
   often. A third takes every gold gaze in 0.35 to 0.65 seconds, and wins at least 95 of 100 nights at
@@ -167,6 +174,8 @@ afresh. The rosettes are saved apart from them.
   on is now partly hidden, their middle decides: it's forgiven just when the line toward that is clear.
 - A late press that ends the night stops the clock as it comes, and the paper reports that time.
 - A pause doesn't use up the quarter second, but the 0.4 seconds after it do.
+- When two enemies adore each other, no one splash grants the wish, so neither has a tick. Both are
+  brought to the tray all the same, and once one has been splashed, the other gets a tick.
 - A guest who's only passing gets no word on the wishes, just as they get no gold.
 - Space, Enter, Escape, or a click or tap anywhere leaves the hostess's card. None counts for its
   first 0.4 seconds, so that a double click on Play doesn't throw it away.

@@ -256,3 +256,19 @@ test "a press just after a gold gaze takes what the words say, if that one is no
   expect night.crush_of("The Bishop of Snood") == "the harp"
   expect text_of(night.tab, "#drops") == "13 drops"
 }
+
+test "a guest who trails after the waiter's admirer is fetched, and the words show the tick" {
+  set_time_limit(3m)
+  night = begin_and_wait(open_with_seed(9), :vicarage, 9, 1500ms)
+  night.tab.press("space")
+  wait(2200ms)
+  night.tab.press("space")
+  expect night.crush_of("The Duchess of Crumb") == "the waiter"
+  expect night.crush_of("The Bishop of Snood") == "the Duchess of Crumb"
+  night.tab.set_frame_rate(10)
+  expect becomes_true(60s, () => night.tab.is_visible("Would grant a wish"))
+  expect text_of(night.tab, "#nearest, #seen") == "The Bishop of Snood|Colonel Bluster"
+  night.tab.press("space")
+  expect night.crush_of("The Bishop of Snood") == "Colonel Bluster"
+  expect night.standing() == "Granted"
+}

@@ -6,6 +6,7 @@ import ./things { Thing }
 import ./vector { Vector, turn_toward }
 
 const sniffing_distance = 60.0
+const widest_clearing = 140.0
 const elbow_room = 88.0
 const aisle_width = 40.0
 const sidestep_speed = 70.0
@@ -15,10 +16,12 @@ const longest_offer = 9.0
 const gaze_speed = 3.6
 
 // The guest's eye has `turned` so far, and has `rested` for so many seconds on what they've `seen`.
-// One who's wished to adore their `intended` begins by seeking them out.
+// One who's wished to adore their `intended` begins by seeking them out. One who `was_fetched` has
+// been called over for a second chance.
 pub type Offer {
   pub readonly guest: Int,
   pub readonly rested: F64 = 0.0,
+  pub readonly was_fetched: Bool,
   seen: Thing,
   intended: Int?,
   is_seeking: Bool,
@@ -27,8 +30,10 @@ pub type Offer {
   seconds: F64 = 0.0,
 }
 
-pub fn Offer.new(floor: Floor, guest: Int, intended: Int?) -> Offer {
-  Offer { guest, intended, seen: floor.first_in_sight(guest), is_seeking: intended is not none }
+pub fn Offer.new(floor: Floor, guest: Int, intended: Int?, was_fetched: Bool = false) -> Offer {
+  // What they see from across the room doesn't count toward a glance.
+  seen = if was_fetched { Thing.wallpaper } else { floor.first_in_sight(guest) }
+  Offer { guest, intended, seen, was_fetched, is_seeking: intended is not none }
 }
 
 fn Offer.sees_intended(self) -> Bool { @seen is :guest(other) and @intended == other }
@@ -39,10 +44,12 @@ fn Offer.length_of_glance(self, glance: F64) -> F64 {
 
 // The waiter never cuts short a look at the intended. But if that was all that he stopped for, he
 // doesn't stay for a look round the room, which would use up the night of one who ignores the
-// wishes.
+// wishes. Nor does he stay with one who was fetched, since others may be overdue too. If they have
+// no intended, half a turn is enough to look away from their enemy.
 pub fn Offer.is_over(self, matches: [Int], glance: F64) -> Bool {
   if @sees_intended() and @rested < @length_of_glance(glance) { return false }
-  if @intended is not none and not @is_seeking and matches.is_empty() { return true }
+  has_had_chance = if @intended is none { @was_fetched and @turned > pi } else { not @is_seeking }
+  if has_had_chance and (@was_fetched or matches.is_empty()) { return true }
   @turned > tau * 1.3 or @seconds > longest_offer
 }
 
@@ -74,11 +81,12 @@ fn Offer.hopeful(self, matches: [Int], glance: F64) -> Int? {
   if @is_seeking { @intended } else { matches.first() }
 }
 
-// The guest steps up to the tray and the others stand back, so it's plain who's nearest.
+// The guest steps up to the tray and the others stand back, so it's plain who's nearest. The
+// limit keeps one who's fetched from afar to a run, and from clearing the whole floor.
 fn clear_space(edit floor: Floor, chosen: Int) {
   tray = floor.waiter.position
   center = floor.guests[chosen].position
-  reach = floor.distance_from_waiter(chosen)
+  reach = min(floor.distance_from_waiter(chosen), widest_clearing)
   for guest, edit person in floor.guests {
     if guest == chosen {
       walk(edit person, (tray - person.position).with_length((reach - sniffing_distance) * 2.5))

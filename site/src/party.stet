@@ -227,7 +227,7 @@ pub fn Party.splash(edit self) -> Splash? {
   @hearts.fall_for(guest, splash.thing)
   @splashes.push(splash)
   @good_matches = matchmaking.good_matches(@hearts)
-  @rounds.leave(guest)
+  @rounds.note_splash(guest)
   if @splashes.size == @ball.drops { @ending = :potion_spent }
   if @hearts.is_one_ring() { @ending = :ring_closed }
   splash

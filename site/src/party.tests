@@ -17,6 +17,16 @@ pub fn arrange(edit party: Party, guest: Int, thing: Thing) {
   expect party.splash() == Splash { guest, thing, seconds: party.seconds }
 }
 
+// Has each guest fall for their thing, and then puts everyone back where they were.
+pub fn arrange_in_place(edit party: Party, crushes: [Thing?]) {
+  floor = copy party.floor
+  for guest, crush in crushes {
+    if crush is some(thing) and thing != :guest(guest) { arrange(edit party, guest, thing) }
+  }
+
+  party.floor = floor
+}
+
 pub fn let_pass(edit party: Party, seconds: Int) {
   for _ in 0..seconds * 60 { party.step() }
 }

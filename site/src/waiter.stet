@@ -19,13 +19,18 @@ const scent_distance = 120.0
 const hurry_seconds = 1.0
 const snub_seconds = 4.0
 
+// A second chance is overdue after this long, which leaves time to give several within a minute.
+const overdue_seconds = 35.0
+
 // After an offer he has a `hurry` of so many seconds in which he won't stop, and he `snubs` that
 // guest for longer still. So he moves on round the room, and gives the others their turn.
+// `waits` says how long each guest who's owed a second chance has been kept from the tray.
 pub type Rounds {
   speed: F64 = 0.0,
   offer: Offer? = none,
   hurry: F64 = 0.0,
   snubs: Map<Int, F64> = Map(),
+  waits: Map<Int, F64> = Map(),
 }
 
 pub fn Rounds.new() -> Rounds { Rounds {} }
@@ -35,7 +40,13 @@ pub fn Rounds.guest_at_tray(self) -> Int? { @offer?.guest }
 // Says how long the guest at the tray has been looking at the same thing.
 pub fn Rounds.seconds_staring(self) -> F64 { @offer?.rested else 0.0 }
 
-pub fn Rounds.leave(edit self, guest: Int) {
+// The waits start afresh, so that fetching never holds up a player who's getting on with the ring.
+pub fn Rounds.note_splash(edit self, guest: Int) {
+  @leave(guest)
+  @waits.clear()
+}
+
+fn Rounds.leave(edit self, guest: Int) {
   @offer = none
   @hurry = hurry_seconds
   @snubs[guest] = snub_seconds
@@ -53,24 +64,42 @@ pub fn Rounds.step(
   require floor.guests.size == matches.size > 0
   claim floor.guests.size == old floor.guests.size
 
-  is_wanted = List.filled_by(
-    matches.size,
-    guest => not matches[guest].is_empty() or is_wayward(wishes, hearts, guest),
-  )
+  @count_waits(wishes, hearts)
+  is_wanted =
+    List.filled_by(matches.size, guest => not matches[guest].is_empty() or @waits.has(guest))
   @hurry -= step_seconds
   if @offer is none { @forget_snubs() }
   @circle(edit floor, is_wanted)
   if @offer is none and @hurry <= 0.0 { @make_offer(floor, is_wanted, wishes) }
   if edit @offer is some(offer) {
     guest = offer.guest
+    is_second_chance = offer.was_fetched or matches[guest].is_empty()
     offer.step(edit floor, matches[guest], glance)
     if offer.is_over(matches[guest], glance) or not is_wanted[guest] {
       @leave(guest)
 
       // Hurrying on from a second chance could take him past the same good match on every lap.
-      if matches[guest].is_empty() { @hurry = 0.0 }
+      if is_second_chance { @hurry = 0.0 }
     }
   }
+}
+
+fn Rounds.count_waits(edit self, wishes: [Wish], hearts: Hearts) {
+  for guest in 0..hearts.crushes.size {
+    if not is_wayward(wishes, hearts, guest) {
+      _ = @waits.swap_remove(guest)
+    } else if @guest_at_tray() == guest {
+      @waits[guest] = 0.0
+    } else {
+      @waits.get_or_insert(guest, 0.0) += step_seconds
+    }
+  }
+}
+
+// Finds the one who has waited longest for a second chance, if it's overdue.
+fn Rounds.overdue_guest(self) -> Int? {
+  guest = try @waits.keys().max_by(guest => @waits[guest])
+  if @waits[guest] >= overdue_seconds { guest } else { none }
 }
 
 // A snub wears off only while he's walking, so two neighbors can't keep him between them.
@@ -80,6 +109,12 @@ fn Rounds.forget_snubs(edit self) {
 }
 
 fn Rounds.make_offer(edit self, floor: Floor, is_wanted: [Bool], wishes: [Wish]) {
+  // He might never pass this one, who could be trailing along behind him, so they come to him.
+  if @overdue_guest() is some(guest) {
+    @offer = Offer(floor, guest, intended(wishes, guest), was_fetched: true)
+    return
+  }
+
   var closest = scent_distance
   for guest in 0..floor.guests.size {
     distance = floor.distance_from_waiter(guest)

@@ -2,7 +2,8 @@ import random
 import ./cast { Character }
 import ./matchmaking { search_for_ring, splashes_needed }
 import ./party {
-  Ending, Party, arrange, arrange_all, expect_all_in_the_room, goes_on, lettered, let_pass,
+  Ending, Party, arrange, arrange_all, arrange_in_place, expect_all_in_the_room, goes_on, granted,
+  lettered, let_pass,
 }
 import ./season { Ball }
 import ./things { Thing }
@@ -278,6 +279,18 @@ fn owed_guests(party: Party) -> List<Int> {
   owed
 }
 
+// That's a tick, unless two enemies adore each other. No one splash grants that wish, so there it's
+// a look at anything else from the tray.
+fn is_second_chance(party: Party) -> Bool {
+  if party.wish_at_stake() == Effect.grants { return true }
+  guest = party.rounds.guest_at_tray() else return false
+  beloved = party.hearts.sweetheart(guest) else return false
+  party.wishes.any(wish => wish.kind == :feud and wish.names(guest) and wish.names(beloved))
+    and party.hearts.sweetheart(beloved) == guest
+    and party.floor.nearest_guest() == guest
+    and party.floor.first_in_sight(guest) != :guest(beloved)
+}
+
 type Tally { owed: Int = 0, missed: Int = 0 }
 
 // Lets up to a minute pass with no press. A tick counts only if it lasts long enough to be taken.
@@ -286,7 +299,8 @@ fn Tally.wait_for_ticks(edit self, edit party: Party, guests: [Int]) {
   deadline = party.seconds + 60.0
   var waiting = Set.of(guests), steps_shown = 0
   while not waiting.is_empty() and party.seconds < deadline and goes_on(edit party) {
-    steps_shown = if party.wish_at_stake() == Effect.grants { steps_shown + 1 } else { 0 }
+    steps_shown = if is_second_chance(party) { steps_shown + 1 } else { 0 }
+    expect_all_in_the_room(party.floor)
     if steps_shown >= 15 { _ = waiting.swap_remove(party.floor.nearest_guest()) }
   }
 
@@ -324,7 +338,7 @@ test "after up to three presses, 19 in 20 of those who are owed a tick get it wi
 
 type Tangle = behind_his_admirer | one_long_line | every_feud_spoiled | at_random
 
-// Draws who adores what, and then lets the party run for up to half a minute.
+// Draws who adores what, and half the time lets the party run on for up to half a minute.
 fn tangled(ball: Ball, seed: Int, tangle: Tangle) -> Party {
   var party = Party(ball, seed), rng = random.stream(seed, 2)
   things = party.floor.things() + [Thing.wallpaper]
@@ -342,16 +356,13 @@ fn tangled(ball: Ball, seed: Int, tangle: Tangle) -> Party {
     }
     :every_feud_spoiled => for wish in party.wishes.filter(wish => wish.kind == :feud) {
       crushes[wish.first] = :guest(wish.second)
-      crushes[wish.second] = :guest(wish.first)
+      if seed % 2 == 0 { crushes[wish.second] = :guest(wish.first) }
     }
     :at_random => {}
   }
 
-  for guest, crush in crushes {
-    if crush is some(thing) and thing != :guest(guest) { arrange(edit party, guest, thing) }
-  }
-
-  let_pass(edit party, rng.below(30))
+  arrange_in_place(edit party, crushes)
+  if rng.below(2) == 0 { let_pass(edit party, rng.below(30)) }
   party
 }
 
@@ -366,4 +377,19 @@ test "whatever anyone adores, 19 in 20 of those who are owed a tick get it withi
   }
 
   tally.expect_19_in_20()
+}
+
+test "someone who spoils every wish, and then takes every gold gaze, still wins 19 nights in 20" {
+  set_time_limit(4m)
+  ball = each(Ball.soiree, Ball.royal)
+  var wins = 0
+  for seed in 0..40 {
+    var party = Party(ball, seed)
+    arrange_all(edit party, if ball == :royal { "AC CE EG GH IJ" } else { "AC CD" })
+    expect granted(party).all(is_granted => not is_granted)
+    play(edit party, 0.5, seed)
+    if party.ending == Ending.ring_closed { wins += 1 }
+  }
+
+  expect wins >= 38
 }
