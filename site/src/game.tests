@@ -272,3 +272,43 @@ test "a guest who trails after the waiter's admirer is fetched, and the words sh
   expect night.crush_of("The Bishop of Snood") == "Colonel Bluster"
   expect night.standing() == "Granted"
 }
+
+// A browser that's killed can undo a minute of what was saved, in any area but :unsent.
+fn kill_after(tab: BrowserTab, steps: fn()) {
+  before = Map.of(tab.stored_keys(:local), key => (key, tab.stored(:local, key)))
+  steps()
+  wait(1s)
+  for key in tab.stored_keys(:local) {
+    tab.store(:local, key, before.get(key) else none, is_heard: false)
+  }
+
+  tab.reload()
+  wait(1s)
+}
+
+test "whatever was saved before, it's all there with the new win after a kill or a reload" {
+  set_time_limit(4m)
+
+  // These are as the game saved them before a win could outlast a kill, and before there were
+  // wishes.
+  (hearts, balls, before, after) = each(
+    (`{"ratings":{"soiree":2}}`, some(`{"balls":["soiree"]}`), "0 2* 0 0 0", "3* 2* 0 0 0"),
+    (`{"ratings":{"vicarage":1,"royal":3}}`, none, "1 0 0 0 3", "3* 0 0 0 3"),
+  )
+  is_killed = each(true, false)
+  tab = open_with_seed(5)
+  tab.store(:local, "diary", hearts)
+  tab.store(:local, "rosettes", balls)
+  tab.reload()
+  expect season(tab) == before
+  night = begin_in(tab, :vicarage, 5)
+  _ = night.splash("AB BC CD")
+  if is_killed {
+    kill_after(tab, () => { _ = night.splash("DA") })
+  } else {
+    _ = night.splash("DA")
+    tab.reload()
+  }
+
+  expect season(tab) == after
+}
