@@ -7,7 +7,7 @@ ring before dawn, in a way that pleases the hostess if you can, and read all abo
 paper.
 
     stet run --watch    # serves it at http://127.0.0.1:8080 (needs Node 22.15 or later)
-    stet test           # the page's tests need Chromium
+    stet test           # the page's tests need Chromium, and --scripts adds those in test/
     stet release        # writes the site to site/dist
 
 It's written in Stet, whose pages are experimental. It has been tried only in Chromium, and nobody
@@ -70,7 +70,8 @@ wishes each time.
   they're fetched: they're the waiter's next stop, and come to him from anywhere in the room. The one
   who has waited longest goes first, and he stays only for that chance.
 - **Closing the ring with every wish granted earns that ball's rosette,** however many drops it took.
-  It's saved at once. Hearts and rosettes are never lost.
+  It's saved at once. Hearts and rosettes are never lost, and a win that's a second old outlasts a
+  browser that's killed. It may then take a moment to show on the invitation.
 - The invitation suggests the first ball that hasn't been won, then the first without a rosette, and
   then the first with the fewest hearts.
 - Won or lost, the paper and the copied column report each wish as the night left it. The night that
@@ -111,6 +112,8 @@ These are proved, within the limits that are listed after them:
   adds that ball's rosette and takes none away. The farewell is due only for a new one that makes five.
 - Unless the press is late, a splash on the guest at the tray grants a wish exactly when there's a
   tick, and spoils one exactly when there's a cross.
+- Wins are saved in two places, and putting those together gives each ball its better rating, and its
+  rosette if either has it.
 - The ball that's suggested is the one described above.
 
 The proofs stop here:
@@ -126,8 +129,7 @@ The proofs stop here:
 - Putting a notice into words is only tested, with random nights of up to eighteen drops. So are the
   headline, the order of the notices and the reports on the wishes.
 - No proof covers the page: what it draws, that a press or a win reaches the rules, and that hearts
-  and rosettes reach the browser's storage and come back. A browser that's killed just after a win
-  can lose it (see REVIEWS.md).
+  and rosettes reach the browser's storage and come back.
 
 These are only tested too:
 
@@ -150,12 +152,13 @@ These are only tested too:
   hearts and rosettes, in page tests. Those include hearts from before there were wishes, and a second
   tab that saves during a night. Others read the guests, badges, gold hearts, gaze and ribbons back
   from the canvas, and check that it's never a frame behind.
+- A win outlasts a real Chromium that's killed a second later, in test/killed.mjs.
 - A key that's held down acts once, and a touch that scrolls or zooms pours nothing.
 - The room, the scores and the controls fit in windows from about 320 to 1,000 pixels wide.
 
 It's checked as the game runs, and not proved, that what a guest adores is still in the room, and
-that a saved rating is from 0 to 3. If one isn't, which takes editing by hand, all the hearts start
-afresh. The rosettes are saved apart from them.
+that a saved rating is from 0 to 3. If one isn't, which takes editing by hand, all the hearts that
+were saved in that place start afresh. The rosettes are saved apart from them.
 
 ## Where the brief was silent
 

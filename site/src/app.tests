@@ -249,7 +249,7 @@ test "the party behind the invitation earns no hearts" {
   tab.set_frame_rate(10)
   wait(70s)
   expect tab.is_visible("Play The Vicarage Hop") and tab.stored(:local, "diary") is none
-  expect tab.stored(:local, "rosettes") is none
+  expect tab.stored(:local, "rosettes") is none and tab.stored_keys(:unsent).is_empty()
 }
 
 test "a diary that can't be read is treated as empty" {

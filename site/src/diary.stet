@@ -17,6 +17,14 @@ pub fn Diary.record(edit self, ball: Ball, rating: Rating) {
   @ratings[ball.name] = max(@best(ball), rating)
 }
 
+pub fn Diary.merged_with(self, other: Diary) -> Diary {
+  claim every ball: Ball { result.best(ball) == max(@best(ball), other.best(ball)) }
+
+  var merged = copy self
+  for ball in Ball.all { merged.record(ball, other.best(ball)) }
+  merged
+}
+
 // The names of the balls whose rosettes have been earned. They're saved apart from the hearts,
 // since a tab that's still open on an older game would write the diary back without them.
 pub data Rosettes { balls: Set<Text> = Set() }
@@ -38,6 +46,17 @@ pub fn Rosettes.award(edit self, ball: Ball) -> Bool {
   was_complete = @is_complete()
   @balls.add(ball.name)
   @is_complete() and not was_complete
+}
+
+pub fn Rosettes.merged_with(self, other: Rosettes) -> Rosettes {
+  claim every ball: Ball { result.has(ball) == (@has(ball) or other.has(ball)) }
+
+  var merged = copy self
+  for ball in Ball.all {
+    if other.has(ball) { _ = merged.award(ball) }
+  }
+
+  merged
 }
 
 // Suggests the first ball that hasn't been won, then the first without a rosette, and after that

@@ -312,3 +312,16 @@ test "whatever was saved before, it's all there with the new win after a kill or
 
   expect season(tab) == after
 }
+
+test "a rosette that outlasted a kill counts toward the farewell, which still comes just once" {
+  set_time_limit(4m)
+  (outlasted, is_the_last) =
+    each((`{"balls":["royal"]}`, true), (`{"balls":["royal","vicarage"]}`, false))
+  tab = open_with_seed(5)
+  tab.store(:local, "rosettes", `{"balls":["soiree","regimental","winter"]}`)
+  tab.store(:unsent, "lasting-rosettes", outlasted)
+  night = begin_in(tab, :vicarage, 5)
+  _ = night.splash("AB BC CD DA")
+  expect night.read_paper() == "3 of 3 hearts, Rosette earned, yes"
+  expect night.has_farewell() == is_the_last
+}
