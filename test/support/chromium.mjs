@@ -89,6 +89,16 @@ class Browser {
 
   text(selector) { return this.run(selector => document.querySelector(selector).textContent, selector) }
 
+  // The finger is always halfway across a phone's screen. A time is in seconds.
+  touch(type, y, timestamp) {
+    return this.send("Input.dispatchTouchEvent", { type, timestamp, touchPoints: y ? [{ x: 195, y }] : [] })
+  }
+
+  async tap(y) {
+    await this.touch("touchStart", y)
+    await this.touch("touchEnd")
+  }
+
   async visit(address) {
     await this.send("Page.navigate", { url: this.origin + address })
     await this.until(() => !!document.querySelector(".ball"))
