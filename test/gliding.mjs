@@ -8,33 +8,55 @@ import { withProfile } from "./support/chromium.mjs"
 async function flick(browser) {
   const start = Date.now() / 1000
   await browser.touch("touchStart", 450, start)
-  for (let move = 1; move <= 5; move++) await browser.touch("touchMove", 450 - move * 12, start + move * 0.016)
-  await browser.touch("touchEnd", undefined, start + 0.09)
+  for (let move = 1; move <= 4; move++) await browser.touch("touchMove", 450 - move * 20, start + move * 0.016)
+  await browser.touch("touchEnd", undefined, start + 0.07)
 }
 
-// Chromium sends no click for a touch that stops a glide. If one comes, the touch was too late to
-// show anything, as it may be on a busy machine, and this starts again.
-async function stopAGlide(browser) {
+// These two run in the page. The first finds a place on the screen that's well inside an element.
+function heightOf(id) {
+  const box = document.getElementById(id).getBoundingClientRect()
+  const top = Math.max(box.top - visualViewport.offsetTop, 0)
+  return (top + Math.min(box.height / 3, 60)) * visualViewport.scale
+}
+
+function watchTouches() {
+  addEventListener("pointerdown", event => window.touched = event.target.id)
+  addEventListener("click", () => window.wasClicked = true)
+}
+
+// Chromium sends no click for a touch that stops a glide. On a busy machine the touch may come too
+// late for that, or miss its mark, and then this starts again.
+async function stopAGlide(browser, { id, delay, hold, zoom }) {
   for (let tries = 0; tries < 10; tries++) {
     await browser.visit("/?seed=3")
     await browser.startBall(4)
-    await browser.run(() => addEventListener("click", () => window.wasClicked = true))
+    await browser.send("Emulation.setPageScaleFactor", { pageScaleFactor: zoom })
+    await browser.run(watchTouches)
     await flick(browser)
-    await sleep(100)
-    await browser.tap(200)
+    await sleep(delay)
+    await browser.tap(await browser.run(heightOf, id), hold)
     await sleep(1500)
-    if (await browser.run(() => !window.wasClicked)) return
+    if (await browser.run(id => window.touched === id && !window.wasClicked, id)) return
   }
 
-  assert.fail("the page never glided")
+  assert.fail("no touch ever stopped a glide")
 }
 
+const usual = { id: "ballroom", delay: 100, hold: 0, zoom: 1 }
+const ways = [{}, { delay: 0 }, { delay: 200 }, { hold: 350 }, { id: "splash" }, { zoom: 2 }]
+
 await withProfile(async launch => {
-  const browser = await launch()
+  const browser = await launch(), drops = []
   await browser.send("Emulation.setDeviceMetricsOverride", { width: 390, height: 664, deviceScaleFactor: 1, mobile: true })
   await browser.send("Emulation.setTouchEmulationEnabled", { enabled: true })
-  await stopAGlide(browser)
-  assert.equal(await browser.text("#drops"), "18 drops")
-  await browser.tap(100)
-  await browser.until(() => document.querySelector("#drops").textContent === "17 drops")
+  for (const way of ways) {
+    const touch = { ...usual, ...way }
+    await stopAGlide(browser, touch)
+    const afterStopping = await browser.text("#drops")
+    await browser.tap(await browser.run(heightOf, touch.id), touch.hold)
+    await sleep(500)
+    drops.push([way, afterStopping, await browser.text("#drops")])
+  }
+
+  assert.deepEqual(drops, ways.map(way => [way, "18 drops", "17 drops"]))
 })

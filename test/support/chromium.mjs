@@ -94,8 +94,9 @@ class Browser {
     return this.send("Input.dispatchTouchEvent", { type, timestamp, touchPoints: y ? [{ x: 195, y }] : [] })
   }
 
-  async tap(y) {
+  async tap(y, milliseconds) {
     await this.touch("touchStart", y)
+    await sleep(milliseconds)
     await this.touch("touchEnd")
   }
 
