@@ -17,8 +17,9 @@ has yet listened to its sound.
 
 Press **Space**, click the room or tap **Splash**. **P** or **Escape** pauses, and **M** mutes. A tap
 on the room counts too, but only as your finger lifts, so that scrolling and zooming spill nothing.
-No press counts for 0.4 seconds after play starts or resumes. In play, Space always splashes, even
-when Pause or the sound button has the focus, and Enter presses the button.
+Nor does a touch that lands on the room or on Splash while the page is gliding, or within about a
+tenth of a second after. No press counts for 0.4 seconds after play starts or resumes. In play, Space
+always splashes, even when Pause or the sound button has the focus, and Enter presses the button.
 
 The waiter dawdles beside any guest who still needs a match, and the scent sets that guest looking
 round the room. An arrow shows their gaze. It turns gold and solid on someone who would bring the
@@ -153,7 +154,8 @@ These are only tested too:
   tab that saves during a night. Others read the guests, badges, gold hearts, gaze and ribbons back
   from the canvas, and check that it's never a frame behind.
 - A win outlasts a real Chromium that's killed a second later, in test/killed.mjs.
-- A key that's held down acts once, and a touch that scrolls or zooms pours nothing.
+- A key that's held down acts once, and a touch that scrolls or zooms pours nothing. Nor does one that
+  stops a glide, which test/gliding.mjs tries in Chromium's emulation of a phone.
 - The room, the scores and the controls fit in windows from about 320 to 1,000 pixels wide.
 
 It's checked as the game runs, and not proved, that what a guest adores is still in the room, and
@@ -186,14 +188,14 @@ were saved in that place start afresh. The rosettes are saved apart from them.
 
 ## The code
 
-It's all in site/src.
+It's all in site/src. The scripts in test/ play the built page in a real Chromium.
 
 | Part | Files |
 |-|-|
 | The rules, with their claims | hearts, floor, wishes, party, column, diary, and the lemmas in proofs/ |
 | Movement and advice | footwork, waiter, offer, matchmaking, demo |
 | People, places and words | cast, things, season, gossip, words |
-| The page's state and views | game, app, keys, invitation, greeting, ballroom, hud, wish_list, interval, paper |
+| The page's state and views | game, app, keys, touches, invitation, greeting, ballroom, hud, wish_list, interval, paper |
 | Drawing and sound | art/, band, waltz, sound |
 
 The page uses Stet's look, dialogs, icons and shortcuts. It leaves out toasts, since the one notice,

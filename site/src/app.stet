@@ -10,6 +10,7 @@ import ./invitation { Invitation }
 import ./keys
 import ./paper { Paper }
 import ./sound
+import ./touches
 
 type Shortcut = splash | pause | mute
 
@@ -37,8 +38,11 @@ fn press_key(event: KeyEvent) {
 }
 
 // A finger or a pen that lands on the room may be about to scroll or zoom, so it splashes only as
-// it lifts. If the browser has taken it over by then, no lift is reported.
-fn can_scroll(event: PointerEvent) -> Bool { event.touch or event.pen }
+// it lifts. If the browser has taken it over by then, it's canceled instead.
+fn press_room(event: PointerEvent) {
+  if event.button != 0 { return }
+  if touches.can_scroll(event) { touches.land(event) } else { game.splash() }
+}
 
 // On a phone, the list of balls and the dance card can leave the page scrolled down.
 task show_the_room {
@@ -49,11 +53,17 @@ task show_the_room {
 }
 
 view Page() {
-  <main class="game dark" class.inviting={game.phase == :inviting} on.keydown={press_key(event)}>
+  <main
+    class="game dark"
+    class.inviting={game.phase == :inviting}
+    on.keydown={press_key(event)}
+    on.mount={touches.watch_scrolling()}
+  >
     <div
       class="stage"
-      on.pointerdown={if event.button == 0 and not can_scroll(event) { game.splash() }}
-      on.pointerup={if event.button == 0 and can_scroll(event) { game.splash() }}
+      on.pointerdown={press_room(event)}
+      on.pointerup={if touches.lift(event) { game.splash() }}
+      on.pointercancel={_ = touches.lift(event)}
     >
       <Ballroom/>
     </div>

@@ -416,6 +416,25 @@ test "wherever a finger slides, it pours a drop or scrolls the page, and never b
   expect text_of(tab, "#drops") == if is_press { "9 drops" } else { "10 drops" }
 }
 
+// A test's finger leaves no glide behind it, so the wheel moves the page. test/gliding.mjs has a
+// real one.
+test "a finger that lands on a moving page pours nothing, however long it stays, but a mouse does" {
+  set_time_limit(2m)
+  part = css(each("#ballroom", "#splash"))
+  tab = start_on_phone()
+  tab.scroll_by(part, 0.0, 30.0)
+  tab.finger_down(part, 100.0, 30.0)
+  wait(each(0ms, 1s))
+  tab.finger_up()
+  expect has_scrolled(tab) and text_of(tab, "#drops") == "10 drops"
+  tab.scroll_by(part, 0.0, 30.0)
+  tab.click(part)
+  expect text_of(tab, "#drops") == "9 drops"
+  wait(300ms)
+  tab.tap(part)
+  expect text_of(tab, "#drops") == "8 drops"
+}
+
 test "pinching the room to zoom spills nothing" {
   tab = start_on_phone()
   tab.finger_down(css("#ballroom"), 190.0, 200.0)

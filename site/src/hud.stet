@@ -4,6 +4,7 @@ import ./game
 import ./matchmaking
 import ./party { Ending }
 import ./portrait { Portrait }
+import ./touches
 import ./wish_list { WishList }
 import ./words { capitalized, minutes_and_seconds, name_of }
 
@@ -60,7 +61,7 @@ pub view Controls() {
     <button
       id="splash"
       autofocus={game.phase != :greeting}
-      on.pointerdown={if event.button == 0 { game.splash() }}
+      on.pointerdown={if event.button == 0 and not touches.stops_a_glide(event) { game.splash() }}
       on.click={if event.click_count == 0 { game.splash() }}
     >
       "Splash"
