@@ -1,4 +1,4 @@
-import test_tabs { BoundingBox, BrowserTab, css, wait }
+import test_tabs { BoundingBox, BrowserTab, becomes_true, css, wait }
 import ./app { leave_card, open_on_phone, text_of }
 
 with test_tabs
@@ -43,4 +43,68 @@ test "tapping on where Splash was doesn't throw away the paper" {
   wait(1s)
   tab.tap("Play again")
   expect tab.is_visible("Very good, madam") and text_of(tab, "#drops") == "10 drops"
+}
+
+// Returns in the frame that brings the paper.
+fn reach_the_paper() -> BrowserTab {
+  tab = start_on_phone()
+  for _ in 0..10 { tab.press("space") }
+  expect becomes_true(3s, () => is_paper_up(tab))
+  tab
+}
+
+fn press(tab: BrowserTab, target: Str, is_finger: Bool, hold: Duration = 0ms) {
+  if is_finger {
+    tab.finger_down(target, 10.0, 10.0)
+  } else {
+    tab.point_at(target, 10.0, 10.0)
+    tab.pointer_down()
+  }
+
+  wait(hold)
+  if is_finger { tab.finger_up() } else { tab.pointer_up() }
+}
+
+test "no press on the paper does anything until it has had 0.4 seconds with none, and then all do" {
+  set_time_limit(4m)
+  is_finger = each(true, false)
+  tab = reach_the_paper()
+  before = tab.screen()
+  targets = tab.texts(css(".paper button")) + [css(".masthead")]
+  for (gap, hold) in [(390ms, 0ms), (100ms, 450ms), (390ms, 100ms)] {
+    for target in targets {
+      wait(gap)
+      press(tab, target, is_finger, hold: hold)
+      expect tab.screen() == before and tab.is_focused(css(".paper h2"))
+    }
+  }
+
+  wait(410ms)
+  press(tab, "Copy the column", is_finger)
+  expect becomes_true(100ms, () => tab.is_visible("Copied"))
+  press(tab, "The season", is_finger)
+  expect tab.is_visible("Play The Vicarage Hop")
+}
+
+test "keys work on the paper at once, whatever is being tapped" {
+  set_time_limit(2m)
+  (key, next) =
+    each(("enter", "Very good, madam"), ("space", "Very good, madam"), ("escape", "The season"))
+  tab = reach_the_paper()
+  tab.tap(css(".masthead"))
+  tab.press_in("Play again", key)
+  expect not is_paper_up(tab) and tab.is_visible(next)
+}
+
+test "the next night's paper waits for a lull too" {
+  set_time_limit(2m)
+  tab = reach_the_paper()
+  wait(410ms)
+  tab.tap("Play again")
+  leave_card(tab)
+  wait(500ms)
+  for _ in 0..10 { tab.press("space") }
+  expect becomes_true(3s, () => is_paper_up(tab))
+  tab.tap("Play again")
+  expect is_paper_up(tab)
 }
