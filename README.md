@@ -21,6 +21,9 @@ Nor does a touch that lands on the room or on Splash while the page is gliding, 
 tenth of a second after. No press counts for 0.4 seconds after play starts or resumes. In play, Space
 always splashes, even when Pause or the sound button has the focus, and Enter presses the button.
 
+The morning paper ignores taps and clicks until it has been up for 0.4 seconds with none, so that
+tapping on can't throw it away. From then on they all count. Keys work on it at once.
+
 The waiter dawdles beside any guest who still needs a match, and the scent sets that guest looking
 round the room. An arrow shows their gaze. It turns gold and solid on someone who would bring the
 ring closer, and that's the moment to press. If you miss, he'll be round again. A gold gaze may be
@@ -156,6 +159,7 @@ These are only tested too:
 - A win outlasts a real Chromium that's killed a second later, in test/killed.mjs.
 - A key that's held down acts once, and a touch that scrolls or zooms pours nothing. Nor does one that
   stops a glide, which test/gliding.mjs tries in Chromium's emulation of a phone.
+- The paper waits for a lull in taps and clicks, on each of its buttons.
 - The room, the scores and the controls fit in windows from about 320 to 1,000 pixels wide.
 
 It's checked as the game runs, and not proved, that what a guest adores is still in the room, and
@@ -184,6 +188,8 @@ were saved in that place start afresh. The rosettes are saved apart from them.
 - A guest who's only passing gets no word on the wishes, just as they get no gold.
 - Space, Enter, Escape, or a click or tap anywhere leaves the hostess's card. None counts for its
   first 0.4 seconds, so that a double click on Play doesn't throw it away.
+- On the paper, a press that begins too soon doesn't count however long it's held, and doesn't move
+  the focus.
 - The farewell is in that one night's paper, so a reload before it comes misses it.
 
 ## The code
