@@ -72,7 +72,8 @@ wishes each time.
 - **With no further press, a second chance comes within a minute,** at least 19 times in 20, whatever
   anyone adores. If 35 seconds pass with no splash and no turn at the tray for a guest who's owed one,
   they're fetched: they're the waiter's next stop, and come to him from anywhere in the room. The one
-  who has waited longest goes first, and he stays only for that chance.
+  who has waited longest goes first, and he stays only for that chance. It shows as a tick, except
+  between two enemies who adore each other (see "Where the brief was silent").
 - **Closing the ring with every wish granted earns that ball's rosette,** however many drops it took.
   It's saved at once. Hearts and rosettes are never lost, and a win that's a second old outlasts a
   browser that's killed. It may then take a moment to show on the invitation.
@@ -147,7 +148,8 @@ These are only tested too:
 - The waiter gives second chances, and an eye rests on its intended for two glances. At each ball, 19
   in 20 of those who are owed a tick get one of a quarter of a second or more within a minute. That's
   tried on 100 nights with up to three stray presses, and on four kinds of tangle, such as a whole
-  party that trails after the waiter. Spoiling every wish leaves time to win the Soirée and the Royal Ball.
+  party that trails after the waiter. Someone who spoils every wish still wins 19 nights in 20 at the
+  Soirée and the Royal Ball.
 - Two simulated players react in about a quarter of a second, on 40 nights at each ball. One takes
   every gold gaze, and wins at least 19 in 20. The other chooses among them, and earns the rosette as
   often. A third takes every gold gaze in 0.35 to 0.65 seconds, and wins at least 95 of 100 nights at
