@@ -20,6 +20,7 @@ on the room counts too, but only as your finger lifts, so that scrolling and zoo
 Nor does a touch that lands on the room or on Splash while the page is gliding, or within about a
 tenth of a second after. No press counts for 0.4 seconds after play starts or resumes. In play, Space
 always splashes, even when Pause or the sound button has the focus, and Enter presses the button.
+Two fingers on the room pour two drops.
 
 The morning paper ignores taps and clicks until it has been up for 0.4 seconds with none, so that
 tapping on can't throw it away. From then on they all count. Keys work on it at once.
@@ -65,7 +66,8 @@ wishes each time.
   no face, though someone who stands in front may hide them.
 - **Gold knows nothing of wishes,** so choosing among gold gazes is your job. But when splashing the
   guest at the tray would grant a wish, or spoil one that's granted, the arrow and the words beside
-  Splash say which, gold or not, with a tick or a cross.
+  Splash say which, gold or not, with a tick or a cross. Gold and ticks alone needn't lead to the
+  rosette: you can end up where the only gold gaze spoils a wish.
 - **There are second chances.** The waiter also stops for a guest who should adore someone and
   doesn't, or who adores their enemy. At the tray, a guest's eye seeks out the one that they're
   wished to adore, and rests there for twice the usual glance. Ignoring the wishes leaves time to win.
@@ -185,8 +187,9 @@ were saved in that place start afresh. The rosettes are saved apart from them.
   on is now partly hidden, their middle decides: it's forgiven just when the line toward that is clear.
 - A late press that ends the night stops the clock as it comes, and the paper reports that time.
 - A pause doesn't use up the quarter second, but the 0.4 seconds after it do.
-- When two enemies adore each other, no one splash grants the wish, so neither has a tick. Both are
-  brought to the tray all the same, and once one has been splashed, the other gets a tick.
+- When two enemies adore each other, no one splash grants the wish, so neither has a tick or any
+  other sign. Both are brought to the tray all the same, and once one has been splashed, the other
+  gets a tick.
 - A guest who's only passing gets no word on the wishes, just as they get no gold.
 - Space, Enter, Escape, or a click or tap anywhere leaves the hostess's card. None counts for its
   first 0.4 seconds, so that a double click on Play doesn't throw it away.
