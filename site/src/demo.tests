@@ -1,4 +1,4 @@
-import ./party { goes_on }
+import ./testing/nights { goes_on }
 
 test "the demonstration courts the coat rack, and then closes the ring" {
   var party = new_party(each(0..5))

@@ -1,7 +1,7 @@
 import math { pi, tau }
 import random { Rng }
 
-pub fn person_at(x: F64, y: F64, facing: F64 = 0.0) -> Person {
+fn person_at(x: F64, y: F64, facing: F64 = 0.0) -> Person {
   Person { position: Vector { x, y }, facing }
 }
 

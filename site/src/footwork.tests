@@ -1,5 +1,6 @@
 import random
-import ./party { Party, arrange, let_pass }
+import ./party { Party }
+import ./testing/nights { arrange, let_pass }
 import ./things { Thing }
 
 // Moves the guests with no waiter making his rounds, since he'd hold some up and wave others back.

@@ -2,7 +2,7 @@
 // needed soon come to the tray.
 import test_tabs { BrowserTab, becomes_true, css, open_tab, wait }
 import ./app { leave_card, open_on_phone, ratings, text_of }
-import ./party { lettered }
+import ./testing/nights { lettered }
 import ./words { capitalized }
 
 with test_tabs

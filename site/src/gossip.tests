@@ -1,4 +1,4 @@
-import ./party { arrange, arrange_all, let_pass }
+import ./testing/nights { arrange, arrange_all, let_pass }
 import ./things { Prop }
 
 // With this seed, the guests are always these four.

@@ -1,20 +1,4 @@
-// Builds hearts from a letter for each guest: a digit adores that guest, "r" adores the coat rack,
-// and "-" adores nothing.
-pub fn hearts_of(plan: Str) -> Hearts {
-  var hearts = Hearts(plan.size)
-  for guest, letter in plan.bytes {
-    if letter == '-' { continue }
-    if letter == 'r' {
-      hearts.fall_for(guest, :prop(:coat_rack))
-    } else if letter.to_digit(10) is some(other) and other != guest and other < plan.size {
-      hearts.fall_for(guest, :guest(other))
-    } else {
-      panic("{plan} isn't a plan")
-    }
-  }
-
-  hearts
-}
+import ./testing/rings { hearts_of }
 
 test "a chain isn't a ring until it closes" {
   expect hearts_of("----").ring() == []

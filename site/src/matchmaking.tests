@@ -1,6 +1,5 @@
 import random
-import ./hearts { hearts_of }
-import ./wishes { Wish }
+import ./testing/rings { hearts_of, search_for_ring }
 
 test "the head of a chain should fall for a newcomer, and for its tail only at the end" {
   expect good_matches(hearts_of("12--")) == [[], [], [3], [0]]
@@ -18,14 +17,14 @@ test "two couples take two splashes, and anyone can start" {
 }
 
 // These are all the ways for four guests to stand in one ring.
-const rings: List<Text> = ["1230", "1302", "2310", "2031", "3201", "3012"]
+const rings_of_four: List<Text> = ["1230", "1302", "2310", "2031", "3201", "3012"]
 
 test "for every party of four, the count is that of the closest ring, and there's always advice" {
   plan = each("-", "r", "1", "2", "3")
     + each("-", "0", "2", "3")
     + each("-", "0", "1", "3")
     + each("-", "0", "1", "2")
-  changes = rings.map(ring => [0, 1, 2, 3].count(guest => ring[guest] != plan[guest]))
+  changes = rings_of_four.map(ring => [0, 1, 2, 3].count(guest => ring[guest] != plan[guest]))
   hearts = hearts_of(plan)
   expect splashes_needed(hearts) == changes.min()
   expect good_matches(hearts).all(matches => matches.is_empty()) == hearts.is_one_ring()
@@ -38,51 +37,6 @@ test splashes_needed {
   hearts_of("1230-")    => 2  // A loop of four has to open to let the fifth in.
   hearts_of("12300")    => 1
   hearts_of("12305674") => 2
-}
-
-// Searches the ways to stand everyone in one ring, for the one that takes the fewest new
-// attachments. `fewest[used][last]` is the best for a line from guest 0 to `last`, through the
-// guests whose bits are set in `used`. The ring has to grant the `wishes`, and it's 99 if none can.
-pub fn search_for_ring(crushes: [Thing?], wishes: [Wish] = []) -> Int {
-  count = crushes.size
-  cost = List.filled_by(
-    count,
-    guest => List.filled_by(count, other => if wishes.any(wish => forbids(wish, guest, other)) {
-      99
-    } else if crushes[guest] == Thing.guest(other) {
-      0
-    } else {
-      1
-    }),
-  )
-  var fewest = List.filled(1 << count, List.filled(count, 99))
-  fewest[1][0] = 0
-  for used in 1..fewest.size by 2 {
-    for last in 0..count {
-      so_far = fewest[used][last]
-      if so_far == 99 { continue }
-      for next in 0..count {
-        longer = used | (1 << next)
-        if longer != used {
-          fewest[longer][next] = min(fewest[longer][next], so_far + cost[last][next])
-        }
-      }
-    }
-  }
-
-  var best = 99
-  for last in 1..count {
-    best = min(best, fewest[fewest.size - 1][last] + cost[last][0])
-  }
-
-  best
-}
-
-fn forbids(wish: Wish, guest: Int, other: Int) -> Bool {
-  match wish.kind {
-    :love_match => guest == wish.first and other != wish.second
-    :feud => [(guest, other), (other, guest)].has((wish.first, wish.second))
-  }
 }
 
 // A guest who's paired with themself adores the coat rack, or nothing.

@@ -1,54 +1,5 @@
-import ./floor { floor_radius }
-
-// Rearranges the room so that the next splash lands on `guest`, who's looking at `thing`, and
-// splashes.
-pub fn arrange(edit party: Party, guest: Int, thing: Thing) {
-  for i, edit person in party.floor.guests {
-    person.position = Vector { x: F64(i) * 40.0, y: -900.0 }
-  }
-
-  target = party.floor.disc_of(thing)?.center else Vector { y: 900.0 }
-  party.floor.guests[guest] = Person { position: target + Vector { y: 45.0 }, facing: -pi / 2.0 }
-  if thing == :wallpaper { party.floor.guests[guest].facing = pi / 2.0 }
-  if thing != :waiter {
-    party.floor.waiter.position = target + Vector { x: 40.0, y: 70.0 }
-  }
-
-  expect party.splash() == Splash { guest, thing, seconds: party.seconds }
-}
-
-// Has each guest fall for their thing, and then puts everyone back where they were.
-pub fn arrange_in_place(edit party: Party, crushes: [Thing?]) {
-  floor = copy party.floor
-  for guest, crush in crushes {
-    if crush is some(thing) and thing != :guest(guest) { arrange(edit party, guest, thing) }
-  }
-
-  party.floor = floor
-}
-
-pub fn let_pass(edit party: Party, seconds: Int) {
-  for _ in 0..seconds * 60 { party.step() }
-}
-
-// Takes a step and returns true, unless the night is over. A loop on this can't run on for ever,
-// since it fails if the clock stops or dawn is late.
-pub fn goes_on(edit party: Party) -> Bool {
-  if party.ending is not none { return false }
-  before = party.seconds
-  party.step()
-  expect party.seconds > before + 0.01
-  expect party.seconds < party.ball.seconds or party.ending == Ending.dawn
-  true
-}
-
-// The claims on measuring say nothing of a place outside the room, or a facing that's absurd.
-pub fn expect_all_in_the_room(floor: Floor) {
-  for person in floor.guests + [floor.waiter] {
-    expect person.position.length() < floor_radius and person.facing.abs() < 10_000.0
-  }
-
-  for prop, place in floor.props { expect place.length() + prop.radius < floor_radius }
+import ./testing/nights {
+  arrange, arrange_all, expect_all_in_the_room, goes_on, granted, let_pass, party_at,
 }
 
 fn close_ring(edit party: Party) {
@@ -112,29 +63,6 @@ test "however the potion is spilled, everyone stays in the room" (
   }
 }
 
-// Finds a guest by their letter in the ticket's cases. A and B are the first wish's, and so on
-// through the wishes, and then come those who aren't named in any.
-pub fn lettered(party: Party, letter: u8) -> Int {
-  var order = List<Int>()
-  for wish in party.wishes { order.extend([wish.first, wish.second]) }
-  for guest in 0..party.roster.size {
-    if not order.has(guest) { order.push(guest) }
-  }
-
-  order[Int(letter - 'A')]
-}
-
-// "AB BC" splashes A while A sees B, and then B while B sees C.
-pub fn arrange_all(edit party: Party, splashes: Str) {
-  for pair in splashes.words() {
-    arrange(edit party, lettered(party, pair[0]), :guest(lettered(party, pair[1])))
-  }
-}
-
-pub fn granted(party: Party) -> List<Bool> {
-  party.wishes.map(wish => wish.is_granted(party.hearts))
-}
-
 test "a seed gives the guests that it gave before there were wishes" {
   party = Party(:royal, 3)
   expect party.roster[0] == :widow and party.roster[11] == :debutante
@@ -170,12 +98,6 @@ test "a splash at the tray grants or spoils a wish just when that was said" {
     expect (party.wish_at_stake() == Effect.spoils) == (is_at_tray and gain < 0)
     if party.is_good_moment() { party = after }
   }
-}
-
-fn party_at(ball: Ball, seed: Int, seconds: F64) -> Party {
-  var party = Party(ball, seed)
-  while party.seconds < seconds - 0.001 { party.step() }
-  party
 }
 
 fn named(party: Party, character: Character) -> Thing {

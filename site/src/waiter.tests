@@ -1,11 +1,13 @@
 import random
 import ./cast { Character }
-import ./matchmaking { search_for_ring, splashes_needed }
-import ./party {
-  Ending, Party, arrange, arrange_all, arrange_in_place, expect_all_in_the_room, goes_on, granted,
-  lettered, let_pass,
-}
+import ./matchmaking { splashes_needed }
+import ./party { Ending, Party }
 import ./season { Ball }
+import ./testing/nights {
+  arrange, arrange_all, arrange_in_place, expect_all_in_the_room, goes_on, granted, lettered,
+  let_pass, party_at,
+}
+import ./testing/rings { search_for_ring }
 import ./things { Thing }
 import ./vector { turn_toward }
 import ./wishes { Effect }
@@ -235,24 +237,13 @@ test "with no gold gaze to offer, he stops only for one who adores their enemy o
   expect offered == Set.of(wanted.bytes.map(letter => lettered(party, letter)))
 }
 
-// Plays a night as far as the last of these presses.
-fn after_presses(ball: Ball, seed: Int, times: [F64]) -> Party {
-  var party = Party(ball, seed)
-  for time in times {
-    while party.seconds < time - 0.001 { party.step() }
-    _ = party.splash()
-  }
-
-  party
-}
-
 test "a guest who's fallen for the wrong one gets a tick within a minute, and a press then grants it" {
   (seed, times, admirer, beloved) = each(
     (9, [1.5, 3.7][..], Character.bishop, Character.colonel),
     (23, [1.6, 3.0][..], Character.duchess, Character.soprano),
     (994, [1.5][..], Character.admiral, Character.poet),
   )
-  var party = after_presses(:vicarage, seed, times)
+  var party = party_at(:vicarage, seed, times[times.size - 1], presses: times)
   (guest, other) = (lettered(party, 'A'), lettered(party, 'B'))
   expect party.roster[guest] == admirer and party.roster[other] == beloved
   deadline = party.seconds + 60.0

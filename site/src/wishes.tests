@@ -1,5 +1,4 @@
-import ./hearts { hearts_of }
-import ./matchmaking { search_for_ring }
+import ./testing/rings { hearts_of, search_for_ring }
 
 test "a match is granted while the first adores the second, and not the other way round" {
   wish = Wish { kind: :love_match, first: 0, second: 1 }
