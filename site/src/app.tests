@@ -1,34 +1,14 @@
-import test_tabs { BrowserTab, becomes_true, css, open_blank_tab, open_tab, wait }
+import test_tabs { BrowserTab, becomes_true, css, wait }
+import ./testing/tabs {
+  empty_the_glass, leave_card, open_card, open_game, open_on_phone, start_ball, take_gold_gazes,
+  text_of, wait_for_paper, winnings,
+}
 
 with test_tabs
 
-pub fn text_of(tab: BrowserTab, selector: Str) -> Text { tab.texts(css(selector)).join("|") }
-
-// Gives the hostess's card a moment, and then starts play.
-pub fn leave_card(tab: BrowserTab) {
-  wait(500ms)
-  expect tab.is_visible("Very good, madam")
-  tab.press("space")
-}
-
-fn start_ball(address: Str = "/") -> BrowserTab {
-  tab = open_tab(address)
-  tab.set_frame_rate(10)
-  tab.click("Play The Vicarage Hop")
-  leave_card(tab)
-  wait(500ms)
-  tab
-}
-
-// Waits for the page to say that the moment is good, and takes it.
-fn make_a_match(tab: BrowserTab) {
-  expect becomes_true(60s, () => tab.is_visible("Sees a good match"))
-  tab.press("space")
-}
-
 test "the ballroom is painted" {
   set_time_limit(2m)
-  tab = start_ball()
+  tab = start_ball(open_game(), :vicarage)
   wait(100ms)
   box = tab.bounding_box(css("#ballroom"))
   expect tab.color_at(css("#ballroom"), box.width / 2.0, box.height / 2.0).a == 255
@@ -36,7 +16,7 @@ test "the ballroom is painted" {
 
 test "a splash that isn't late does what the words beside the button said that it would" {
   set_time_limit(2m)
-  tab = start_ball()
+  tab = start_ball(open_game(), :vicarage)
   for drops in reverse 5..10 {
     wait(1300ms)
     (guest, seen) = (text_of(tab, "#nearest"), text_of(tab, "#seen"))
@@ -56,7 +36,7 @@ test "a splash that isn't late does what the words beside the button said that i
 
 test "the key, the button and the floor each pour one drop, and a held key pours no more" {
   set_time_limit(2m)
-  tab = start_ball()
+  tab = start_ball(open_game(), :vicarage)
   tab.key_down("space")
   tab.key_repeat("space")
   tab.key_up("space")
@@ -76,10 +56,10 @@ test "the key, the button and the floor each pour one drop, and a held key pours
 
 test "nobody counts toward the ring until the last match closes it" {
   set_time_limit(2m)
-  tab = start_ball()
+  tab = start_ball(open_game(), :vicarage)
   for _ in 0..4 {
     expect text_of(tab, "#ring") == "0 of 4"
-    make_a_match(tab)
+    take_gold_gazes(tab, 1)
   }
 
   expect text_of(tab, "#ring") == "4 of 4" and tab.count(css(".in-ring")) == 4
@@ -87,23 +67,8 @@ test "nobody counts toward the ring until the last match closes it" {
     and tab.is_visible("The ring is closed, and everybody dances!")
 }
 
-// Nobody adores a guest yet, so it takes just four good matches.
-fn win(tab: BrowserTab) {
-  for _ in 0..4 { make_a_match(tab) }
-  expect text_of(tab, "#ring") == "4 of 4"
-  expect becomes_true(7s, () => tab.is_visible("The Morning Tattler"))
-  wait(1s)  // The paper spins in.
-}
-
-fn spend_the_potion(tab: BrowserTab) {
-  for _ in 0..10 { tab.press("space") }
-  expect text_of(tab, "#drops") == "0 drops" and tab.is_visible("That was the last drop.")
-  wait(4s)
-}
-
 test "a double click on Play doesn't skip the card, and one on the card doesn't spill a drop" {
-  tab = open_tab("/")
-  tab.click(css(".ball", showing: "The Royal Ball"))
+  tab = open_card(open_game(), :royal)
   tab.click("Very good, madam")
   wait(500ms)
   tab.click("Very good, madam")
@@ -114,8 +79,10 @@ test "a double click on Play doesn't skip the card, and one on the card doesn't 
 
 test "a win is reported in the paper, which leads on to the next ball" {
   set_time_limit(2m)
-  tab = start_ball()
-  win(tab)
+  tab = start_ball(open_game(), :vicarage)
+  take_gold_gazes(tab, 4)
+  expect text_of(tab, "#ring") == "4 of 4"
+  wait_for_paper(tab)
   expect text_of(tab, ".paper h2") == "Love goes round at the vicarage"
 
   // The paper and the dance card name the same beloved for each guest.
@@ -132,8 +99,9 @@ test "a win is reported in the paper, which leads on to the next ball" {
 }
 
 test "when the potion runs out, more presses neither splash nor skip the paper" {
-  tab = start_ball()
-  spend_the_potion(tab)
+  tab = start_ball(open_game(), :vicarage)
+  empty_the_glass(tab)
+  wait_for_paper(tab)
   tab.press("space")
   tab.press("enter")
   expect text_of(tab, "#opening").contains("ran dry, after 10 drops")
@@ -143,8 +111,8 @@ test "when the potion runs out, more presses neither splash nor skip the paper" 
 }
 
 test "once the night is over, nothing pauses it or holds up the paper" {
-  tab = start_ball()
-  for _ in 0..10 { tab.press("space") }
+  tab = start_ball(open_game(), :vicarage)
+  empty_the_glass(tab)
   tab.press("p")
   tab.hide()
   tab.show()
@@ -154,7 +122,7 @@ test "once the night is over, nothing pauses it or holds up the paper" {
 
 test "the clock runs down to dawn, and a quiet night is reported too" {
   set_time_limit(2m)
-  tab = start_ball()
+  tab = start_ball(open_game(), :vicarage)
   wait(30s)
   expect text_of(tab, "#time") == "1:00"
   wait(63s)
@@ -165,8 +133,9 @@ test "the clock runs down to dawn, and a quiet night is reported too" {
 }
 
 test "the column can be copied" {
-  tab = start_ball()
-  spend_the_potion(tab)
+  tab = start_ball(open_game(), :vicarage)
+  empty_the_glass(tab)
+  wait_for_paper(tab)
   tab.click("Copy the column")
   expect becomes_true(1s, () => tab.is_visible("Copied"))
   lines = (tab.copied() else "").lines().map(line => Text(line))
@@ -176,9 +145,7 @@ test "the column can be copied" {
 
 test "the largest ball's paper has a notice for all twelve, with each thing that they fell for" {
   set_time_limit(2m)
-  tab = open_tab("/?seed=1")
-  tab.set_frame_rate(10)
-  tab.click(css(".ball", showing: "The Royal Ball"))
+  tab = open_card(open_game(seed: 1), :royal)
   leave_card(tab)
   var splashes = List<(Text, Text)>()
   for _ in 0..18 {
@@ -201,59 +168,49 @@ test "the largest ball's paper has a notice for all twelve, with each thing that
   expect stories.any(story => story.contains("Earlier in the evening"))
 }
 
-pub fn ratings(tab: BrowserTab) -> List<Text> {
-  List.filled_by(
-    5,
-    i => tab.attribute(css(".ball:nth-of-type({i + 1}) .rating"), "aria-label") else "none",
-  )
-}
-
 test "a win is remembered, even by someone who leaves before the paper comes" {
   set_time_limit(2m)
-  tab = start_ball()
-  for _ in 0..4 { make_a_match(tab) }
+  tab = start_ball(open_game(), :vicarage)
+  take_gold_gazes(tab, 4)
   tab.reload()
-  expect ratings(tab) == ["3 of 3 hearts"] + List.filled(4, Text("0 of 3 hearts"))
+  expect winnings(tab) == "3 0 0 0 0"
   expect tab.count(css(".ball .earned")) == 3 and tab.is_visible("Play The Rose Soirée")
 }
 
 test "a win at a later ball is remembered under that ball" {
   set_time_limit(2m)
-  tab = open_tab("/?seed=1")
-  tab.set_frame_rate(10)
-  tab.click(css(".ball", showing: "The Rose Soirée"))
-  leave_card(tab)
-  wait(500ms)
-  for _ in 0..6 { make_a_match(tab) }
+  tab = start_ball(open_game(seed: 1), :soiree)
+  take_gold_gazes(tab, 6)
   tab.reload()
-  expect ratings(tab) == [0, 3, 0, 0, 0].map(hearts => "{hearts} of 3 hearts")
+  expect winnings(tab) == "0 3 0 0 0"
 }
 
 test "a wasted drop costs a heart, but a better night isn't forgotten" {
   set_time_limit(2m)
-  tab = start_ball()
+  tab = start_ball(open_game(), :vicarage)
   tab.store(:local, "diary", `{"ratings":{"vicarage":3}}`)
   expect becomes_true(30s, () => text_of(tab, "#seen") == "The coat rack")
   wait(300ms)  // Any sooner, and the gold gaze that came before would be forgiven.
   tab.press("space")
-  win(tab)
+  take_gold_gazes(tab, 4)
+  expect text_of(tab, "#ring") == "4 of 4"
+  wait_for_paper(tab)
   expect tab.attribute(css(".paper .rating"), "aria-label") == "2 of 3 hearts"
   expect text_of(tab, ".notices li").contains("Earlier in the evening it had been the coat rack.")
   tab.click("The season")
-  expect ratings(tab)[0] == "3 of 3 hearts"
+  expect winnings(tab) == "3 0 0 0 0"
 }
 
 test "the party behind the invitation earns no hearts" {
   set_time_limit(2m)
-  tab = open_tab("/")
-  tab.set_frame_rate(10)
+  tab = open_game()
   wait(70s)
   expect tab.is_visible("Play The Vicarage Hop") and tab.stored(:local, "diary") is none
   expect tab.stored(:local, "rosettes") is none and tab.stored_keys(:unsent).is_empty()
 }
 
 test "a diary that can't be read is treated as empty" {
-  tab = open_tab("/")
+  tab = open_game()
   tab.store(:local, "diary", `{"ratings":{"vicarage":99}}`)
   tab.reload()
   expect tab.count(css(".earned")) == 0 and tab.is_visible("Play The Vicarage Hop")
@@ -261,7 +218,7 @@ test "a diary that can't be read is treated as empty" {
 
 test "a pause stops the clock, and the key that ends it spills nothing" {
   set_time_limit(2m)
-  tab = start_ball()
+  tab = start_ball(open_game(), :vicarage)
   tab.press(each("p", "escape"))
   wait(5s)
   expect tab.is_visible("Carry on") and text_of(tab, "#time") == "1:30"
@@ -272,7 +229,7 @@ test "a pause stops the clock, and the key that ends it spills nothing" {
 }
 
 test "the game stays paused when Escape is held a little too long" {
-  tab = start_ball()
+  tab = start_ball(open_game(), :vicarage)
   tab.key_down("escape")
   wait(500ms)
   tab.key_repeat("escape")
@@ -291,11 +248,9 @@ test "a key that's held down acts once, even if a pause or the paper comes meanw
     ("Splash", "a pause"),
     ("Splash", "the paper"),
   )
-  tab = start_ball()
+  tab = start_ball(open_game(), :vicarage)
   tab.focus(focus)
-  if comes == "the paper" {
-    for _ in 0..10 { tab.press("space") }
-  }
+  if comes == "the paper" { empty_the_glass(tab) }
 
   tab.key_down(key)
   if comes == "a pause" {
@@ -319,7 +274,7 @@ fn outline(tab: BrowserTab) -> (Text, Text?) {
 }
 
 test "after the Pause button has been used, Space still splashes" {
-  tab = start_ball()
+  tab = start_ball(open_game(), :vicarage)
   tab.click("Pause")
   tab.click("Carry on")
   wait(500ms)
@@ -328,7 +283,7 @@ test "after the Pause button has been used, Space still splashes" {
 }
 
 test "going to another tab pauses the game, and it can be started again or left" {
-  tab = start_ball()
+  tab = start_ball(open_game(), :vicarage)
   tab.press("space")
   tab.hide()
   wait(1m)
@@ -343,7 +298,7 @@ test "going to another tab pauses the game, and it can be started again or left"
 }
 
 test "the sound can be turned off, and stays off" {
-  tab = start_ball()
+  tab = start_ball(open_game(), :vicarage)
   tab.click("Turn sound off")
   tab.press("space")
   expect text_of(tab, "#drops") == "9 drops"
@@ -357,23 +312,11 @@ test "the sound can be turned off, and stays off" {
   expect tab.is_visible("Turn sound on")
 }
 
-pub fn open_on_phone(width: Int, height: Int, address: Str = "/") -> BrowserTab {
-  tab = open_blank_tab()
-  tab.add_touch_screen()
-  tab.resize(width, height)
-  tab.set_frame_rate(10)
-  tab.visit(address)
-  tab
-}
-
 test "on a phone, the scores and the button are both in view, and a tap pours one drop" {
   (width, height) = each((360, 640), (800, 380))
-  tab = open_on_phone(width, height)
+  tab = open_on_phone(width: width, height: height)
   expect not tab.overflows_horizontally(css("html"))
-  tab.tap(css(".ball", showing: "The Royal Ball"))
-  wait(500ms)
-  tab.tap("Very good, madam")
-  wait(500ms)
+  start_ball(tab, :royal, by_touch: true)
   button = tab.bounding_box("Splash")
   expect tab.bounding_box(css("h1")).y >= 0.0 and button.y + button.height <= F64(height)
   expect not tab.overflows_horizontally(css("html"))
@@ -382,19 +325,10 @@ test "on a phone, the scores and the button are both in view, and a tap pours on
   expect text_of(tab, "#drops") == "16 drops"
 }
 
-fn start_on_phone() -> BrowserTab {
-  tab = open_on_phone(390, 664)
-  tab.tap("Play The Vicarage Hop")
-  wait(500ms)
-  tab.tap("Very good, madam")
-  wait(500ms)
-  tab
-}
-
 fn has_scrolled(tab: BrowserTab) -> Bool { tab.bounding_box(css("#top")).y < 0.0 }
 
 test "swiping up the room to read the dance card spills nothing" {
-  tab = start_on_phone()
+  tab = start_ball(open_on_phone(), :vicarage, by_touch: true)
   tab.finger_down(css("#ballroom"), 190.0, 400.0)
   tab.finger_move(css("#ballroom"), 190.0, 100.0)
   tab.finger_up()
@@ -406,7 +340,7 @@ test "wherever a finger slides, it pours a drop or scrolls the page, and never b
   set_time_limit(2m)
   part = css(each("h1", "#ballroom", "#nearest", "#splash"))
   distance = each(0.0, 6.0, 25.0, 150.0)
-  tab = start_on_phone()
+  tab = start_ball(open_on_phone(), :vicarage, by_touch: true)
   box = tab.bounding_box(part)
   (x, y) = (box.width / 2.0, box.height / 2.0)
   tab.finger_down(part, x, y)
@@ -421,7 +355,7 @@ test "wherever a finger slides, it pours a drop or scrolls the page, and never b
 test "a finger that lands on a moving page pours nothing, however long it stays, but a mouse does" {
   set_time_limit(2m)
   part = css(each("#ballroom", "#splash"))
-  tab = start_on_phone()
+  tab = start_ball(open_on_phone(), :vicarage, by_touch: true)
   tab.scroll_by(part, 0.0, 30.0)
   tab.finger_down(part, 100.0, 30.0)
   wait(each(0ms, 1s))
@@ -436,7 +370,7 @@ test "a finger that lands on a moving page pours nothing, however long it stays,
 }
 
 test "pinching the room to zoom spills nothing" {
-  tab = start_on_phone()
+  tab = start_ball(open_on_phone(), :vicarage, by_touch: true)
   tab.finger_down(css("#ballroom"), 190.0, 200.0)
   tab.finger_down(css("#ballroom"), 190.0, 260.0, finger: 2)
   tab.finger_move(css("#ballroom"), 190.0, 400.0, finger: 2)
@@ -445,7 +379,7 @@ test "pinching the room to zoom spills nothing" {
 }
 
 test "the button pours as a finger lands on it, and the room as a mouse goes down" {
-  tab = start_on_phone()
+  tab = start_ball(open_on_phone(), :vicarage, by_touch: true)
   tab.finger_down("Splash", 50.0, 20.0)
   expect text_of(tab, "#drops") == "9 drops"
   tab.finger_up()
@@ -466,7 +400,7 @@ fn splash_when(tab: BrowserTab, guest: Str, seen: Str) {
 
 test "a couple is a ring of two, a hanger-on doesn't count, and a new splash breaks it up" {
   set_time_limit(2m)
-  tab = start_ball("/?seed=1")
+  tab = start_ball(open_game(seed: 1), :vicarage)
   splash_when(tab, "The Widow Thrice", "Mr. Dactyl")
   splash_when(tab, "Mr. Dactyl", "The Widow Thrice")
   expect tab.is_visible("Mr. Dactyl falls for the Widow Thrice.")
@@ -481,5 +415,5 @@ test "a couple is a ring of two, a hanger-on doesn't count, and a new splash bre
 
 test "clicking about at random breaks nothing" {
   set_time_limit(2m)
-  start_ball().run_random_steps(60)
+  start_ball(open_game(), :vicarage).run_random_steps(60)
 }

@@ -1,10 +1,11 @@
 // These run a twin of the page's party, and read the canvas at the places where things should be.
-import test_tabs { BrowserTab, TestColor, becomes_true, css, open_tab, wait }
-import ./app { leave_card }
+import test_tabs { BrowserTab, TestColor, becomes_true, css, wait }
 import ./art/camera { Camera }
 import ./demo
 import ./party { Party }
 import ./season { Ball }
+import ./testing/nights { party_at }
+import ./testing/tabs { empty_the_glass, leave_card, open_game, start_ball, wait_for_paper }
 import ./things { Thing }
 import ./vector { Vector }
 import ./wishes { Effect }
@@ -14,15 +15,10 @@ with test_tabs
 
 type Twins { tab: BrowserTab, party: Party }
 
-fn open_twins(ball: Ball = :vicarage, seed: Int = 1) -> Twins {
-  tab = open_tab("/?seed={seed}")
+fn Twins.new(ball: Ball = :vicarage, seed: Int = 1) -> Twins {
+  tab = open_game(seed: seed)
   tab.set_reduced_motion(true)
-  tab.set_frame_rate(10)
-  tab.click(css(".ball", showing: ball.title))
-  leave_card(tab)
-  var twins = Twins { tab, party: Party(ball, seed) }
-  for _ in 0..5 { twins.next_frame() }
-  twins
+  Twins { tab: start_ball(tab, ball), party: party_at(ball, seed, 0.5) }
 }
 
 fn Twins.next_frame(edit self) {
@@ -101,13 +97,12 @@ fn Twins.expect_guests_in_place(self) {
 
 test "each guest is drawn where they stand, in their own color" {
   set_time_limit(2m)
-  open_twins().expect_guests_in_place()
+  Twins().expect_guests_in_place()
 }
 
 test "a click on the party behind the invitation splashes nobody" {
   set_time_limit(2m)
-  tab = open_tab("/?seed=1")
-  tab.set_frame_rate(10)
+  tab = open_game(seed: 1)
   tab.click(css("#ballroom"))
   var twins = Twins { tab, party: demo.new_party(1) }
   for _ in 0..8 { twins.next_frame() }
@@ -116,7 +111,7 @@ test "a click on the party behind the invitation splashes nobody" {
 
 test "the gaze is drawn the way that the nearest guest faces, and is gold for a good match" {
   set_time_limit(2m)
-  var twins = open_twins()
+  var twins = Twins()
   is_good = each(true, false)
   twins.wait_for(
     "an arrowhead in plain view",
@@ -137,7 +132,7 @@ fn is_painted(color: TestColor, paint: (Int, Int, Int)) -> Bool {
 test "a gaze that would grant a wish carries a tick, and one that would spoil it a cross" {
   set_time_limit(3m)
   (effect, ground) = each((Effect.grants, (143, 240, 188)), (Effect.spoils, (208, 31, 60)))
-  var twins = if effect == :grants { open_twins() } else { open_twins(ball: :soiree, seed: 33) }
+  var twins = if effect == :grants { Twins() } else { Twins(ball: :soiree, seed: 33) }
   twins.wait_for("a wish at stake", party => party.wish_at_stake() == effect)
   (floor, guest) = (twins.party.floor, twins.party.floor.nearest_guest())
   length = floor.sight_distance(guest, floor.first_in_sight(guest)) else panic("it's on a guest")
@@ -166,7 +161,7 @@ fn is_covered(party: Party, place: Vector, half_width: F64) -> Bool {
 
 test "a ribbon runs to the coat rack in blue" {
   set_time_limit(2m)
-  var twins = open_twins()
+  var twins = Twins()
   twins.wait_for(
     "a look at the coat rack",
     party => party.floor.first_in_sight(party.floor.nearest_guest()) == :prop(:coat_rack),
@@ -179,7 +174,7 @@ test "a ribbon runs to the coat rack in blue" {
 
 test "a chain's ribbons are pink, and turn gold when it closes" {
   set_time_limit(4m)
-  var twins = open_twins()
+  var twins = Twins()
   for made in 1..=4 {
     twins.wait_for("a good moment", party => party.is_good_moment())
     admirer = twins.party.floor.nearest_guest()
@@ -198,7 +193,7 @@ test "a chain's ribbons are pink, and turn gold when it closes" {
 // hide their follower's too, and these three guests are chosen because theirs soon comes into view.
 test "the ribbon of a guest who trails after the ring stays pink" {
   set_time_limit(8m)
-  var twins = open_twins()
+  var twins = Twins()
   for (guest, other) in [(0, 3), (3, 0), (2, 3)] {
     twins.wait_for(
       "the next match",
@@ -220,7 +215,7 @@ fn Twins.heart_place(self, guest: Int) -> Vector {
 
 test "both guests of a wish wear its badge, in the shape of their part in it" {
   set_time_limit(2m)
-  var twins = open_twins(ball: :royal, seed: 3)
+  var twins = Twins(ball: :royal, seed: 3)
   for _ in 0..20 { twins.next_frame() }
 
   // Admiral Fathom must adore the Widow Thrice, and Professor Ibid has a feud. Only an arrow fills
@@ -236,7 +231,7 @@ test "both guests of a wish wear its badge, in the shape of their part in it" {
 
 test "in a crowd, no gold heart or badge is painted over a face" {
   set_time_limit(2m)
-  var twins = open_twins(ball: :royal, seed: 3)
+  var twins = Twins(ball: :royal, seed: 3)
   favors = ["#ffd640", "#ffc2de", "#a8f0d4", "#bcd8ff", "#e0c4ff"]
   twins.wait_for("a good moment", party => party.is_good_moment())
   for _ in 0..6 {
@@ -252,7 +247,7 @@ test "in a crowd, no gold heart or badge is painted over a face" {
 
 test "the good match that's in sight wears a gold heart" {
   set_time_limit(2m)
-  var twins = open_twins()
+  var twins = Twins()
   twins.wait_for("a good moment", party => party.is_good_moment())
   :guest(seen) = twins.party.floor.first_in_sight(twins.party.floor.nearest_guest())
     else panic("a good match is a guest")
@@ -261,7 +256,7 @@ test "the good match that's in sight wears a gold heart" {
 
 test "after a pause, the room shows a good match as soon as the words do" {
   set_time_limit(2m)
-  var twins = open_twins()
+  var twins = Twins()
   for _ in 0..2 {
     twins.tab.press("p")
     wait(100ms)
@@ -288,7 +283,7 @@ fn Twins.view_of_doorway(self) -> List<Text> {
 // If the room goes on changing once the party has stopped, it wasn't showing what a press acts on.
 test "however play began, the room that's on show is the party as it stands" {
   set_time_limit(2m)
-  twins = open_twins()
+  twins = Twins()
   way_in = each(
     List<Text>(),
     ["Pause", "Carry on"],
@@ -297,8 +292,8 @@ test "however play began, the room that's on show is the party as it stands" {
     ["Play again"],
   )
   if way_in == ["Play again"] {
-    for _ in 0..10 { twins.tab.press("space") }
-    wait(4s)
+    empty_the_glass(twins.tab)
+    wait_for_paper(twins.tab)
   }
 
   for button in way_in {

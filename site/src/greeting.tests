@@ -1,5 +1,5 @@
-import test_tabs { BrowserTab, css, open_tab, wait }
-import ./app { leave_card, open_on_phone, text_of }
+import test_tabs { css, wait }
+import ./testing/tabs { leave_card, open_card, open_game, open_on_phone, text_of }
 
 with test_tabs
 
@@ -11,27 +11,20 @@ const royal_wishes: List<Text> = [
   "Keep the Bishop of Snood and Lady Marzipan apart",
 ]
 
-fn open_royal_card(address: Str = "/?seed=3") -> BrowserTab {
-  tab = open_tab(address)
-  tab.set_frame_rate(10)
-  tab.click(css(".ball", showing: "The Royal Ball"))
-  tab
-}
-
 test "a seed gives the same guests as ever, and the same wishes on every visit" {
-  tab = open_royal_card()
+  tab = open_card(open_game(seed: 3), :royal)
   for _ in 0..2 {
     guests = tab.texts(css(".guests b"))
     expect guests[0] == "The Widow Thrice" and guests[11] == "Lady Marzipan"
     expect tab.texts(css(".greeting .wishes p")) == royal_wishes
     expect tab.count(css(".greeting .portrait")) == 10
     tab.reload()
-    tab.click(css(".ball", showing: "The Royal Ball"))
+    open_card(tab, :royal)
   }
 }
 
 test "without a seed, starting again brings a new card" {
-  tab = open_royal_card("/")
+  tab = open_card(open_game(), :royal)
   first = text_of(tab, ".greeting .wishes p")
   leave_card(tab)
   tab.press("p")
@@ -43,7 +36,7 @@ test "without a seed, starting again brings a new card" {
 test "the night waits on the card, and the key that leaves it pours nothing, even if it's held" {
   set_time_limit(2m)
   key = each("space", "enter", "escape")
-  tab = open_royal_card()
+  tab = open_card(open_game(seed: 3), :royal)
   wait(10s)
   expect text_of(tab, "#time") == "2:30"
   tab.key_down(key)
@@ -61,7 +54,7 @@ test "a long press on the card, the room or Splash goes on, and pours nothing" {
   set_time_limit(2m)
   part = css(each(".greeting h2", "#ballroom", "#splash"))
   is_finger = each(true, false)
-  tab = open_on_phone(390, 800)
+  tab = open_on_phone(height: 800)
   tab.tap("Play The Vicarage Hop")
   wait(500ms)
 
@@ -85,7 +78,7 @@ test "a long press on the card, the room or Splash goes on, and pours nothing" {
 }
 
 test "every list has the wishes with their badges, and all but her card say how they stand" {
-  tab = open_royal_card()
+  tab = open_card(open_game(seed: 3), :royal)
   list = each(".greeting", ".dance-card", ".interval")
   if list != ".greeting" { leave_card(tab) }
   if list == ".interval" { tab.press("p") }
@@ -100,7 +93,7 @@ test "every list has the wishes with their badges, and all but her card say how 
 test "on a small phone, all five wishes are in view at once, and the card can be left" {
   set_time_limit(2m)
   (width, height) = each((360, 640), (640, 360))
-  tab = open_on_phone(width, height, address: "/?seed={each(3, 207)}")
+  tab = open_on_phone(width: width, height: height, seed: each(3, 207))
   tab.tap(css(".ball", showing: "The Royal Ball"))
   wait(500ms)
   button = tab.bounding_box("Very good, madam")
@@ -114,7 +107,7 @@ test "on a small phone, all five wishes are in view at once, and the card can be
 }
 
 test "presses that come too soon leave the card up, and it can still be left" {
-  tab = open_royal_card()
+  tab = open_card(open_game(seed: 3), :royal)
   key = each("space", "enter", "escape")
   for _ in 0..3 { tab.press(key) }
   leave_card(tab)

@@ -1,23 +1,19 @@
-import test_tabs { BrowserTab, becomes_true, css, open_tab }
-import ./app { leave_card }
+import test_tabs { BrowserTab, becomes_true, css }
+import ./testing/tabs { open_game, start_ball }
 
 with test_tabs
 
-// With this seed, the longest title and the longest names are soon on show together.
-fn show_longest_names() -> BrowserTab {
-  tab = open_tab("/?seed=207")
-  tab.set_frame_rate(10)
-  tab.click(css(".ball", showing: "The Regimental Ball"))
-  leave_card(tab)
+// The Regimental Ball has the longest title, and with seed 207 it soon shows the longest names too.
+fn wait_for_longest_names(tab: BrowserTab) {
   expect becomes_true(
     5s,
     () => tab.texts(css("#nearest, #seen")) == ["The Duchess of Crumb", "The grandfather clock"],
   )
-  tab
 }
 
 test "in half of a laptop's screen, Pause is in view and the button hides no name" {
-  tab = show_longest_names()
+  tab = start_ball(open_game(seed: 207), :regimental)
+  wait_for_longest_names(tab)
   tab.resize(640, 600)
   pause = tab.bounding_box("Pause")
   expect pause.x + pause.width <= 640.0
@@ -39,7 +35,8 @@ fn fits(tab: BrowserTab, width: F64, height: F64) -> Bool {
 
 test "in a window of any shape, the room, the scores and the controls are in view and apart" {
   set_time_limit(4m)
-  tab = show_longest_names()
+  tab = start_ball(open_game(seed: 207), :regimental)
+  wait_for_longest_names(tab)
   height = each(320, 400, 480, 481, 600, 720, 900)
   var misfits = List<Int>()
   for width in 320..=1000 by 40 {
@@ -52,10 +49,7 @@ test "in a window of any shape, the room, the scores and the controls are in vie
 
 test "in a window of any shape, the word on a wish is in view, and hides no other" {
   set_time_limit(2m)
-  tab = open_tab("/?seed=1")
-  tab.set_frame_rate(10)
-  tab.click("Play The Vicarage Hop")
-  leave_card(tab)
+  tab = start_ball(open_game(seed: 1), :vicarage)
   expect becomes_true(5s, () => tab.is_visible(css("#stake")))
   for (width, height) in [(320, 568), (390, 664), (560, 320), (800, 380), (640, 600), (1000, 720)] {
     tab.resize(width, height)

@@ -1,17 +1,7 @@
 import test_tabs { BoundingBox, BrowserTab, becomes_true, css, wait }
-import ./app { leave_card, open_on_phone, text_of }
+import ./testing/tabs { empty_the_glass, leave_card, open_on_phone, start_ball, text_of }
 
 with test_tabs
-
-// The paper doesn't spin in here, so that its buttons are under the finger from the start.
-fn start_on_phone() -> BrowserTab {
-  tab = open_on_phone(390, 664, address: "/?seed=3")
-  tab.set_reduced_motion(true)
-  tab.click("Play The Vicarage Hop")
-  leave_card(tab)
-  wait(500ms)
-  tab
-}
 
 fn is_paper_up(tab: BrowserTab) -> Bool { tab.count(css(".paper")) == 1 }
 
@@ -25,7 +15,8 @@ fn tap_at(tab: BrowserTab, place: BoundingBox) {
 
 test "tapping on where Splash was doesn't throw away the paper" {
   set_time_limit(2m)
-  tab = start_on_phone()
+  tab = start_ball(open_on_phone(seed: 3), :vicarage)
+  tab.set_reduced_motion(true)  // Otherwise the paper would spin in, and dodge the first taps.
   splash = tab.bounding_box("Splash")
   for _ in 0..40 {
     if is_paper_up(tab) { break }
@@ -45,12 +36,11 @@ test "tapping on where Splash was doesn't throw away the paper" {
   expect tab.is_visible("Very good, madam") and text_of(tab, "#drops") == "10 drops"
 }
 
-// Returns in the frame that brings the paper.
-fn reach_the_paper() -> BrowserTab {
-  tab = start_on_phone()
-  for _ in 0..10 { tab.press("space") }
+// Returns in the frame that brings the paper. It doesn't spin in, so that its buttons are under the
+// finger from the start.
+fn catch_the_paper(tab: BrowserTab) {
+  tab.set_reduced_motion(true)
   expect becomes_true(3s, () => is_paper_up(tab))
-  tab
 }
 
 fn press(tab: BrowserTab, target: Str, is_finger: Bool, hold: Duration = 0ms) {
@@ -68,7 +58,9 @@ fn press(tab: BrowserTab, target: Str, is_finger: Bool, hold: Duration = 0ms) {
 test "no press on the paper does anything until it has had 0.4 seconds with none, and then all do" {
   set_time_limit(4m)
   is_finger = each(true, false)
-  tab = reach_the_paper()
+  tab = start_ball(open_on_phone(seed: 3), :vicarage)
+  empty_the_glass(tab)
+  catch_the_paper(tab)
   before = tab.screen()
   targets = tab.texts(css(".paper button")) + [css(".masthead")]
   for (gap, hold) in [(390ms, 0ms), (100ms, 450ms), (390ms, 100ms)] {
@@ -90,7 +82,9 @@ test "keys work on the paper at once, whatever is being tapped" {
   set_time_limit(2m)
   (key, next) =
     each(("enter", "Very good, madam"), ("space", "Very good, madam"), ("escape", "The season"))
-  tab = reach_the_paper()
+  tab = start_ball(open_on_phone(seed: 3), :vicarage)
+  empty_the_glass(tab)
+  catch_the_paper(tab)
   tab.tap(css(".masthead"))
   tab.press_in("Play again", key)
   expect not is_paper_up(tab) and tab.is_visible(next)
@@ -98,13 +92,15 @@ test "keys work on the paper at once, whatever is being tapped" {
 
 test "the next night's paper waits for a lull too" {
   set_time_limit(2m)
-  tab = reach_the_paper()
+  tab = start_ball(open_on_phone(seed: 3), :vicarage)
+  empty_the_glass(tab)
+  catch_the_paper(tab)
   wait(410ms)
   tab.tap("Play again")
   leave_card(tab)
   wait(500ms)
-  for _ in 0..10 { tab.press("space") }
-  expect becomes_true(3s, () => is_paper_up(tab))
+  empty_the_glass(tab)
+  catch_the_paper(tab)
   tab.tap("Play again")
   expect is_paper_up(tab)
 }

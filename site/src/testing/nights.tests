@@ -42,16 +42,12 @@ pub fn goes_on(edit party: Party) -> Bool {
 // splashes.
 pub fn arrange(edit party: Party, guest: Int, thing: Thing) {
   var floor = copy party.floor
-  for i, edit person in floor.guests {
-    person.position = Vector { x: F64(i) * 40.0, y: -900.0 }
-  }
+  for i, edit person in floor.guests { person.position = Vector { x: F64(i) * 40.0, y: -900.0 } }
 
   target = floor.disc_of(thing)?.center else Vector { y: 900.0 }
   floor.guests[guest] = Person { position: target + Vector { y: 45.0 }, facing: -pi / 2.0 }
   if thing == :wallpaper { floor.guests[guest].facing = pi / 2.0 }
-  if thing != :waiter {
-    floor.waiter.position = target + Vector { x: 40.0, y: 70.0 }
-  }
+  if thing != :waiter { floor.waiter.position = target + Vector { x: 40.0, y: 70.0 } }
 
   set_floor(edit party, floor)
   expect party.splash() == Splash { guest, thing, seconds: party.seconds }
