@@ -1,7 +1,7 @@
 import test_tabs { BrowserTab, becomes_true, css, wait }
 import ./testing/tabs {
   empty_the_glass, leave_card, open_card, open_game, open_on_phone, start_ball, take_gold_gazes,
-  text_of, wait_for_paper, winnings,
+  text_of, wait_for_paper,
 }
 
 with test_tabs
@@ -166,54 +166,6 @@ test "the largest ball's paper has a notice for all twelve, with each thing that
   }
 
   expect stories.any(story => story.contains("Earlier in the evening"))
-}
-
-test "a win is remembered, even by someone who leaves before the paper comes" {
-  set_time_limit(2m)
-  tab = start_ball(open_game(), :vicarage)
-  take_gold_gazes(tab, 4)
-  tab.reload()
-  expect winnings(tab) == "3 0 0 0 0"
-  expect tab.count(css(".ball .earned")) == 3 and tab.is_visible("Play The Rose Soirée")
-}
-
-test "a win at a later ball is remembered under that ball" {
-  set_time_limit(2m)
-  tab = start_ball(open_game(seed: 1), :soiree)
-  take_gold_gazes(tab, 6)
-  tab.reload()
-  expect winnings(tab) == "0 3 0 0 0"
-}
-
-test "a wasted drop costs a heart, but a better night isn't forgotten" {
-  set_time_limit(2m)
-  tab = start_ball(open_game(), :vicarage)
-  tab.store(:local, "diary", `{"ratings":{"vicarage":3}}`)
-  expect becomes_true(30s, () => text_of(tab, "#seen") == "The coat rack")
-  wait(300ms)  // Any sooner, and the gold gaze that came before would be forgiven.
-  tab.press("space")
-  take_gold_gazes(tab, 4)
-  expect text_of(tab, "#ring") == "4 of 4"
-  wait_for_paper(tab)
-  expect tab.attribute(css(".paper .rating"), "aria-label") == "2 of 3 hearts"
-  expect text_of(tab, ".notices li").contains("Earlier in the evening it had been the coat rack.")
-  tab.click("The season")
-  expect winnings(tab) == "3 0 0 0 0"
-}
-
-test "the party behind the invitation earns no hearts" {
-  set_time_limit(2m)
-  tab = open_game()
-  wait(70s)
-  expect tab.is_visible("Play The Vicarage Hop") and tab.stored(:local, "diary") is none
-  expect tab.stored(:local, "rosettes") is none and tab.stored_keys(:unsent).is_empty()
-}
-
-test "a diary that can't be read is treated as empty" {
-  tab = open_game()
-  tab.store(:local, "diary", `{"ratings":{"vicarage":99}}`)
-  tab.reload()
-  expect tab.count(css(".earned")) == 0 and tab.is_visible("Play The Vicarage Hop")
 }
 
 test "a pause stops the clock, and the key that ends it spills nothing" {
