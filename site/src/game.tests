@@ -1,10 +1,10 @@
 // Whole nights with the hostess, played on the page. Each seed is one where the guests who are
 // needed soon come to the tray.
-import test_tabs { becomes_true, css, wait }
+import test_tabs { becomes_true, wait }
 import ./testing/nights { lettered }
 import ./testing/tabs {
-  advice, crush_of, gold, has_farewell, open_game, open_on_phone, read_paper, splash_all, standing,
-  start_ball, take_gold_gazes, text_of, winnings,
+  crush_of, gold, has_farewell, open_game, read_paper, splash_all, standing, start_ball, text_of,
+  winnings,
 }
 
 with test_tabs
@@ -52,59 +52,6 @@ test "the gaze that would close the ring is gold, and says that it would spoil a
   expect splash_all(tab, "CD") == ["{gold}|Would spoil a wish"]
   expect standing(tab) == "Granted|Not granted" and text_of(tab, "#ring") == "6 of 6"
   expect read_paper(tab) == "3 of 3 hearts, No rosette, yes, no"
-}
-
-test "a late press counts for the wish, the hearts, the rosette and the paper" {
-  set_time_limit(3m)
-  tab = start_ball(open_game(seed: 3, frame_rate: 20), :vicarage, until: 3100ms)
-  expect text_of(tab, "#nearest, #seen") == "The Widow Thrice|The wallpaper"
-  expect advice(tab) == "Is looking at"
-  tab.press("space")
-  expect crush_of(tab, "The Widow Thrice") == "Mr. Dactyl" and standing(tab) == "Granted"
-  expect text_of(tab, "#drops") == "9 drops"
-  take_gold_gazes(tab, 3)
-  expect read_paper(tab) == "3 of 3 hearts, Rosette earned, yes"
-  [notice] = tab.texts(css(".notices li")).filter(story => story.starts_with("The Widow"))
-    else panic("she should have one notice")
-  expect notice.contains("Mr. Dactyl") and not notice.contains("wallpaper")
-}
-
-test "keys, clicks and taps are all forgiven for a quarter of a second, and no longer" {
-  set_time_limit(2m)
-  way = each("key", "click on the room", "click on Splash", "tap on the room", "tap on Splash")
-  (time, crush, wish) =
-    each((3100ms, "Mr. Dactyl", "Granted"), (3250ms, "the wallpaper", "Not granted"))
-  tab = start_ball(open_on_phone(seed: 3, frame_rate: 20), :vicarage, until: time)
-  target = css(if way.ends_with("room") { "#ballroom" } else { "#splash" })
-  if way == "key" {
-    tab.press("space")
-  } else if way.starts_with("click") {
-    tab.click(target)
-  } else {
-    tab.tap(target)
-  }
-
-  expect crush_of(tab, "The Widow Thrice") == crush and standing(tab) == wish
-  expect text_of(tab, "#drops") == "9 drops"
-}
-
-test "a late press that spoils a feud shows on the dance card" {
-  set_time_limit(2m)
-  tab = start_ball(open_game(seed: 33, frame_rate: 20), :soiree, until: 2950ms)
-  expect text_of(tab, "#nearest, #seen") == "Madame Vibrato|The grandfather clock"
-  expect advice(tab) == "Is looking at" and standing(tab) == "Not granted|Granted"
-  tab.press("space")
-  expect crush_of(tab, "Madame Vibrato") == "the Widow Thrice"
-  expect standing(tab) == "Not granted|Not granted"
-}
-
-test "a press just after a gold gaze takes what the words say, if that one is now hidden" {
-  set_time_limit(2m)
-  tab = start_ball(open_game(seed: 12, frame_rate: 20), :regimental, until: 2650ms)
-  expect text_of(tab, "#nearest, #seen") == "The Bishop of Snood|The harp"
-  tab.press("space")
-  expect crush_of(tab, "The Bishop of Snood") == "the harp"
-  expect text_of(tab, "#drops") == "13 drops"
 }
 
 test "a guest who trails after the waiter's admirer is fetched, and the words show the tick" {

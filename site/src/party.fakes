@@ -5,3 +5,9 @@ pub fn set_floor(edit party: Party, take floor: Floor) {
 
   party.floor = floor
 }
+
+pub fn set_clock(edit party: Party, seconds: F64) {
+  require party.ending is none, seconds < party.ball.seconds
+
+  party.seconds = seconds
+}
