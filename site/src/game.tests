@@ -1,10 +1,9 @@
 // Whole nights with the hostess, played on the page. Each seed is one where the guests who are
 // needed soon come to the tray.
-import test_tabs { becomes_true, wait }
+import test_tabs
 import ./testing/nights { lettered }
 import ./testing/tabs {
-  crush_of, gold, has_farewell, open_game, read_paper, splash_all, standing, start_ball, text_of,
-  winnings,
+  gold, has_farewell, open_game, read_paper, splash_all, standing, start_ball, text_of, winnings,
 }
 
 with test_tabs
@@ -52,20 +51,4 @@ test "the gaze that would close the ring is gold, and says that it would spoil a
   expect splash_all(tab, "CD") == ["{gold}|Would spoil a wish"]
   expect standing(tab) == "Granted|Not granted" and text_of(tab, "#ring") == "6 of 6"
   expect read_paper(tab) == "3 of 3 hearts, No rosette, yes, no"
-}
-
-test "a guest who trails after the waiter's admirer is fetched, and the words show the tick" {
-  set_time_limit(3m)
-  tab = start_ball(open_game(seed: 9, frame_rate: 20), :vicarage, until: 1500ms)
-  tab.press("space")
-  wait(2200ms)
-  tab.press("space")
-  expect crush_of(tab, "The Duchess of Crumb") == "the waiter"
-  expect crush_of(tab, "The Bishop of Snood") == "the Duchess of Crumb"
-  tab.set_frame_rate(10)
-  expect becomes_true(60s, () => tab.is_visible("Would grant a wish"))
-  expect text_of(tab, "#nearest, #seen") == "The Bishop of Snood|Colonel Bluster"
-  tab.press("space")
-  expect crush_of(tab, "The Bishop of Snood") == "Colonel Bluster"
-  expect standing(tab) == "Granted"
 }

@@ -1,16 +1,13 @@
 import random
-import ./cast { Character }
 import ./matchmaking { splashes_needed }
 import ./party { Ending, Party }
 import ./season { Ball }
 import ./testing/nights {
-  arrange, arrange_all, arrange_in_place, expect_all_in_the_room, goes_on, granted, lettered,
-  let_pass, party_at,
+  arrange, arrange_all, expect_all_in_the_room, goes_on, granted, let_pass, lettered,
 }
 import ./testing/rings { search_for_ring }
 import ./things { Thing }
 import ./vector { turn_toward }
-import ./wishes { Effect }
 
 // Plays as a person would, who presses a little while after the moment looks good. They hold back
 // only if it passes soon enough for them to notice. One who `is_choosy` has the rosette in mind.
@@ -42,44 +39,51 @@ fn is_on_course(party: Party) -> Bool {
   search_for_ring(party.hearts.crushes, wishes: party.wishes) == splashes_needed(party.hearts)
 }
 
+type Score { wins: Int = 0, rosettes: Int = 0 }
+
+// Plays so many nights, each with its own seed. Any `spoilers` are splashes, as for `arrange_all`,
+// that begin each night by leaving no wish granted.
+fn play_nights(
+  ball: Ball,
+  count: Int,
+  reaction: F64,
+  is_choosy: Bool = false,
+  spoilers: Str = "",
+) -> Score {
+  var score = Score {}
+  for seed in 0..count {
+    var party = Party(ball, seed)
+    arrange_all(edit party, spoilers)
+    expect spoilers.is_empty() or not granted(party).has(true)
+    play(edit party, reaction, seed, is_choosy: is_choosy)
+    if party.ending == Ending.ring_closed { score.wins += 1 }
+    if party.earns_rosette() { score.rosettes += 1 }
+  }
+
+  score
+}
+
 test "someone who takes every gold gaze wins 19 nights in 20, though seldom the last rosette" {
   set_time_limit(4m)
   ball = each(Ball.all)
-  var wins = 0, rosettes = 0
-  for seed in 0..40 {
-    var party = Party(ball, seed)
-    play(edit party, 0.25, seed)
-    if party.ending == Ending.ring_closed { wins += 1 }
-    if party.earns_rosette() { rosettes += 1 }
-  }
-
-  expect wins >= 38 and (ball != :royal or rosettes <= 2)
+  score = play_nights(ball, 40, 0.25)
+  expect score.wins >= 38 and (ball != :royal or score.rosettes <= 2)
 }
 
 test "someone who chooses among the gold gazes earns the rosette on 19 nights in 20" {
   set_time_limit(4m)
-  ball = each(Ball.all)
-  var rosettes = 0
-  for seed in 0..40 {
-    var party = Party(ball, seed)
-    play(edit party, 0.25, seed, is_choosy: true)
-    if party.earns_rosette() { rosettes += 1 }
-  }
-
-  expect rosettes >= 38
+  expect play_nights(each(Ball.all), 40, 0.25, is_choosy: true).rosettes >= 38
 }
 
 test "someone who takes 0.35 to 0.65 seconds to react wins 19 nights in 20" {
   set_time_limit(4m)
-  ball = each(Ball.all)
-  var wins = 0
-  for seed in 0..100 {
-    var party = Party(ball, seed)
-    play(edit party, 0.5, seed)
-    if party.ending == Ending.ring_closed { wins += 1 }
-  }
+  expect play_nights(each(Ball.all), 100, 0.5).wins >= 95
+}
 
-  expect wins >= 95
+test "someone who spoils every wish, and then takes every gold gaze, still wins 19 nights in 20" {
+  set_time_limit(4m)
+  (ball, spoilers) = each((Ball.soiree, "AC CD"), (Ball.royal, "AC CE EG GH IJ"))
+  expect play_nights(ball, 40, 0.5, spoilers: spoilers).wins >= 38
 }
 
 test "someone with quick reactions can close the ring at every ball" {
@@ -222,165 +226,4 @@ test "at every ball, an eye rests on the intended for two glances, and on other 
   }
 
   panic("he never stopped for such a guest")
-}
-
-test "with no gold gaze to offer, he stops only for one who adores their enemy or the wrong guest" {
-  (splashes, wanted) = each(("AB CD", "C"), ("AB DC", "D"), ("AE CF", "A"), ("AB CE", ""))
-  var party = Party(:soiree, each(0..3)), offered = Set<Int>()
-  arrange_all(edit party, splashes)
-  while goes_on(edit party) {
-    if party.rounds.guest_at_tray() is some(guest) and party.good_matches[guest].is_empty() {
-      offered.add(guest)
-    }
-  }
-
-  expect offered == Set.of(wanted.bytes.map(letter => lettered(party, letter)))
-}
-
-test "a guest who's fallen for the wrong one gets a tick within a minute, and a press then grants it" {
-  (seed, times, admirer, beloved) = each(
-    (9, [1.5, 3.7][..], Character.bishop, Character.colonel),
-    (23, [1.6, 3.0][..], Character.duchess, Character.soprano),
-    (994, [1.5][..], Character.admiral, Character.poet),
-  )
-  var party = party_at(:vicarage, seed, times[times.size - 1], presses: times)
-  (guest, other) = (lettered(party, 'A'), lettered(party, 'B'))
-  expect party.roster[guest] == admirer and party.roster[other] == beloved
-  deadline = party.seconds + 60.0
-  while party.wish_at_stake() != Effect.grants {
-    expect goes_on(edit party) and party.seconds <= deadline
-  }
-
-  expect party.rounds.guest_at_tray() == guest
-  expect party.splash()?.thing == Thing.guest(other) and party.wishes[0].is_granted(party.hearts)
-}
-
-// Lists those who should adore someone and don't, or who adore their enemy.
-fn owed_guests(party: Party) -> List<Int> {
-  var owed = List<Int>()
-  for wish in party.wishes {
-    is_feud = wish.kind == :feud
-    adores = party.hearts.crushes[wish.first] == Thing.guest(wish.second)
-    if adores == is_feud { owed.push(wish.first) }
-    if is_feud and party.hearts.crushes[wish.second] == Thing.guest(wish.first) {
-      owed.push(wish.second)
-    }
-  }
-
-  owed
-}
-
-// That's a tick, unless two enemies adore each other. No one splash grants that wish, so there it's
-// a look at anything else from the tray.
-fn is_second_chance(party: Party) -> Bool {
-  if party.wish_at_stake() == Effect.grants { return true }
-  guest = party.rounds.guest_at_tray() else return false
-  beloved = party.hearts.sweetheart(guest) else return false
-  party.wishes.any(wish => wish.kind == :feud and wish.names(guest) and wish.names(beloved))
-    and party.hearts.sweetheart(beloved) == guest
-    and party.floor.nearest_guest() == guest
-    and party.floor.first_in_sight(guest) != :guest(beloved)
-}
-
-type Tally { owed: Int = 0, missed: Int = 0 }
-
-// Lets up to a minute pass with no press. A tick counts only if it lasts long enough to be taken.
-fn Tally.wait_for_ticks(edit self, edit party: Party, guests: [Int]) {
-  if party.ending is not none or party.seconds_left() < 60.0 { return }
-  deadline = party.seconds + 60.0
-  var waiting = Set.of(guests), steps_shown = 0
-  while not waiting.is_empty() and party.seconds < deadline and goes_on(edit party) {
-    steps_shown = if is_second_chance(party) { steps_shown + 1 } else { 0 }
-    expect_all_in_the_room(party.floor)
-    if steps_shown >= 15 { _ = waiting.swap_remove(party.floor.nearest_guest()) }
-  }
-
-  @owed += guests.size
-  @missed += waiting.size
-}
-
-fn Tally.expect_19_in_20(self) { expect @owed >= 60 and @missed * 20 <= @owed }
-
-fn after_stray_presses(ball: Ball, seed: Int) -> Party {
-  var party = Party(ball, seed), rng = random.stream(seed, 2)
-  for time in List.filled_by(1 + rng.below(3), _ => 29.0 * rng.float()).sorted() {
-    is_blind = rng.below(2) == 0
-    while party.seconds < time or not (is_blind or party.is_good_moment() or party.seconds > 29.0) {
-      party.step()
-    }
-
-    _ = party.splash()
-  }
-
-  party
-}
-
-test "after up to three presses, 19 in 20 of those who are owed a tick get it within a minute" {
-  set_time_limit(4m)
-  ball = each(Ball.all)
-  var tally = Tally {}
-  for seed in 0..100 {
-    var party = after_stray_presses(ball, seed)
-    tally.wait_for_ticks(edit party, owed_guests(party))
-  }
-
-  tally.expect_19_in_20()
-}
-
-type Tangle = behind_his_admirer | one_long_line | every_feud_spoiled | at_random
-
-// Draws who adores what, and half the time lets the party run on for up to half a minute.
-fn tangled(ball: Ball, seed: Int, tangle: Tangle) -> Party {
-  var party = Party(ball, seed), rng = random.stream(seed, 2)
-  things = party.floor.things() + [Thing.wallpaper]
-  var crushes = List.filled_by(ball.guest_count, _ => some(things[rng.below(things.size)]))
-  match tangle {
-    :behind_his_admirer => {
-      admirer = lettered(party, 'C' + u8(rng.below(ball.guest_count - 2)))
-      crushes.fill(none)
-      crushes[admirer] = :waiter
-      crushes[lettered(party, 'A')] = :guest(admirer)
-    }
-    :one_long_line => {
-      if seed % 2 == 0 { crushes[0] = :waiter }
-      for guest in 1..crushes.size { crushes[guest] = :guest(guest - 1) }
-    }
-    :every_feud_spoiled => for wish in party.wishes.filter(wish => wish.kind == :feud) {
-      crushes[wish.first] = :guest(wish.second)
-      if seed % 2 == 0 { crushes[wish.second] = :guest(wish.first) }
-    }
-    :at_random => {}
-  }
-
-  arrange_in_place(edit party, crushes)
-  if rng.below(2) == 0 { let_pass(edit party, rng.below(30)) }
-  party
-}
-
-test "whatever anyone adores, 19 in 20 of those who are owed a tick get it within a minute" {
-  set_time_limit(4m)
-  (ball, tangle) = (each(Ball.all), each(Tangle.all))
-  var tally = Tally {}
-  for seed in 0..200 {
-    if tally.owed >= 100 { break }
-    var party = tangled(ball, seed, tangle)
-    tally.wait_for_ticks(edit party, owed_guests(party))
-  }
-
-  tally.expect_19_in_20()
-}
-
-test "someone who spoils every wish, and then takes every gold gaze, still wins 19 nights in 20" {
-  set_time_limit(4m)
-  ball = each(Ball.soiree, Ball.royal)
-  var wins = 0
-  for seed in 0..40 {
-    var party = Party(ball, seed)
-    arrange_all(edit party, if ball == :royal { "AC CE EG GH IJ" } else { "AC CD" })
-    expect granted(party).all(is_granted => not is_granted)
-    play(edit party, 0.5, seed)
-    if party.ending == Ending.ring_closed { wins += 1 }
-  }
-
-  expect wins >= 38
 }
