@@ -1,7 +1,7 @@
 import test_tabs { BrowserTab, becomes_true, css, wait }
 import ./testing/tabs {
   empty_the_glass, leave_card, open_card, open_game, open_on_phone, start_ball, take_gold_gazes,
-  text_of, wait_for_paper,
+  text_of,
 }
 
 with test_tabs
@@ -77,39 +77,6 @@ test "a double click on Play doesn't skip the card, and one on the card doesn't 
   expect tab.count(css(".guests li", showing: "is unattached")) == 12
 }
 
-test "a win is reported in the paper, which leads on to the next ball" {
-  set_time_limit(2m)
-  tab = start_ball(open_game(), :vicarage)
-  take_gold_gazes(tab, 4)
-  expect text_of(tab, "#ring") == "4 of 4"
-  wait_for_paper(tab)
-  expect text_of(tab, ".paper h2") == "Love goes round at the vicarage"
-
-  // The paper and the dance card name the same beloved for each guest.
-  (names, crushes) = (tab.texts(css(".guests b")), tab.texts(css(".guests span")))
-  stories = tab.texts(css(".notices li"))
-  expect stories.size == 4 and tab.count(css(".notices .in-ring")) == 4
-  for i, name in names {
-    beloved = crushes[i].strip_prefix("adores ") else panic("{name} is unattached")
-    expect stories.count(story => story.starts_with(name) and story.contains(beloved)) == 1
-  }
-
-  tab.click("On to The Rose Soirée")
-  expect text_of(tab, "#ring") == "0 of 6" and text_of(tab, "#drops") == "12 drops"
-}
-
-test "when the potion runs out, more presses neither splash nor skip the paper" {
-  tab = start_ball(open_game(), :vicarage)
-  empty_the_glass(tab)
-  wait_for_paper(tab)
-  tab.press("space")
-  tab.press("enter")
-  expect text_of(tab, "#opening").contains("ran dry, after 10 drops")
-  expect tab.texts(css(".paper footer button")) == ["The season", "Copy the column", "Play again"]
-  tab.click("Play again")
-  expect text_of(tab, "#drops") == "10 drops" and text_of(tab, "#time") == "1:30"
-}
-
 test "once the night is over, nothing pauses it or holds up the paper" {
   tab = start_ball(open_game(), :vicarage)
   empty_the_glass(tab)
@@ -118,54 +85,6 @@ test "once the night is over, nothing pauses it or holds up the paper" {
   tab.show()
   expect tab.is_disabled("Pause") and tab.count(css("dialog")) == 0
   expect becomes_true(3s, () => tab.is_visible("The Morning Tattler"))
-}
-
-test "the clock runs down to dawn, and a quiet night is reported too" {
-  set_time_limit(2m)
-  tab = start_ball(open_game(), :vicarage)
-  wait(30s)
-  expect text_of(tab, "#time") == "1:00"
-  wait(63s)
-  expect text_of(tab, ".paper h2") == "Nothing whatever happens at ball"
-  expect tab.count(css(".notices li", showing: "went home unattached")) == 4
-  tab.press("escape")
-  expect tab.is_visible("Play The Vicarage Hop")
-}
-
-test "the column can be copied" {
-  tab = start_ball(open_game(), :vicarage)
-  empty_the_glass(tab)
-  wait_for_paper(tab)
-  tab.click("Copy the column")
-  expect becomes_true(1s, () => tab.is_visible("Copied"))
-  lines = (tab.copied() else "").lines().map(line => Text(line))
-  expect lines[5..]
-    == tab.texts(css(".notices li")) + [Text("")] + tab.texts(css("#hostess, .reports li"))
-}
-
-test "the largest ball's paper has a notice for all twelve, with each thing that they fell for" {
-  set_time_limit(2m)
-  tab = open_card(open_game(seed: 1), :royal)
-  leave_card(tab)
-  var splashes = List<(Text, Text)>()
-  for _ in 0..18 {
-    wait(500ms)
-    splashes.push((text_of(tab, "#nearest"), text_of(tab, "#seen").lower_ascii()))
-    tab.press("space")
-  }
-
-  // The first press comes just after a gold gaze, and it's the only one that's late.
-  splashes[0] = ("The Widow Thrice", "mr. dactyl")
-  wait(4s)
-  (names, stories) = (tab.texts(css(".notices b")), tab.texts(css(".notices li")))
-  expect names.size == 12 and names.sorted() == tab.texts(css(".guests b")).sorted()
-  for i, name in names {
-    seen = splashes.filter(((guest, _)) => guest == name).map(((_, thing)) => thing)
-    expect seen.all(thing => stories[i].lower_ascii().contains(thing))
-    expect seen.is_empty() == stories[i].contains("went home unattached")
-  }
-
-  expect stories.any(story => story.contains("Earlier in the evening"))
 }
 
 test "a pause stops the clock, and the key that ends it spills nothing" {

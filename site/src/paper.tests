@@ -1,7 +1,102 @@
+// What the morning paper shows, and what its buttons do. gossip.tests has its wording.
 import test_tabs { BoundingBox, BrowserTab, becomes_true, css, wait }
-import ./testing/tabs { empty_the_glass, leave_card, open_on_phone, start_ball, text_of }
+import ./testing/nights { party_at }
+import ./testing/tabs {
+  empty_the_glass, leave_card, open_game, open_on_phone, start_ball, take_gold_gazes, text_of,
+  wait_for_paper,
+}
+import ./words { name_of }
 
 with test_tabs
+
+test "a win is reported in the paper, which leads on to the next ball" {
+  set_time_limit(2m)
+  tab = start_ball(open_game(), :vicarage)
+  take_gold_gazes(tab, 4)
+  expect text_of(tab, "#ring") == "4 of 4"
+  wait_for_paper(tab)
+  expect text_of(tab, ".paper h2") == "Love goes round at the vicarage"
+
+  // The paper and the dance card name the same beloved for each guest.
+  (names, crushes) = (tab.texts(css(".guests b")), tab.texts(css(".guests span")))
+  stories = tab.texts(css(".notices li"))
+  expect stories.size == 4 and tab.count(css(".notices .in-ring")) == 4
+  for i, name in names {
+    beloved = crushes[i].strip_prefix("adores ") else panic("{name} is unattached")
+    expect stories.count(story => story.starts_with(name) and story.contains(beloved)) == 1
+  }
+
+  tab.click("On to The Rose Soirée")
+  expect text_of(tab, "#ring") == "0 of 6" and text_of(tab, "#drops") == "12 drops"
+}
+
+test "the clock runs down to dawn, and a quiet night is reported too" {
+  set_time_limit(2m)
+  tab = start_ball(open_game(), :vicarage)
+  wait(30s)
+  expect text_of(tab, "#time") == "1:00"
+  wait(63s)
+  expect text_of(tab, ".paper h2") == "Nothing whatever happens at ball"
+  expect tab.count(css(".notices li", showing: "went home unattached")) == 4
+  tab.press("escape")
+  expect tab.is_visible("Play The Vicarage Hop")
+}
+
+test "the column can be copied" {
+  tab = start_ball(open_game(), :vicarage)
+  empty_the_glass(tab)
+  wait_for_paper(tab)
+  tab.click("Copy the column")
+  expect becomes_true(1s, () => tab.is_visible("Copied"))
+  lines = (tab.copied() else "").lines().map(line => Text(line))
+  expect lines[5..]
+    == tab.texts(css(".notices li")) + [Text("")] + tab.texts(css("#hostess, .reports li"))
+}
+
+test "the largest ball's paper has a notice for all twelve, with each thing that they fell for" {
+  set_time_limit(2m)
+  tab = start_ball(open_game(seed: 1), :royal, until: 0ms)
+
+  // The rules say what these presses do, since the words beside Splash don't tell of a late one.
+  twin = party_at(:royal, 1, 9.0, presses: List.filled_by(18, i => F64(i + 1) / 2.0))
+  splashes = twin.splashes.map(
+    splash => (
+      capitalized(twin.roster[splash.guest].name),
+      name_of(twin, splash.thing).lower_ascii(),
+    )
+  )
+  var late_presses = 0
+  for (guest, thing) in splashes {
+    wait(500ms)
+    expect text_of(tab, "#nearest") == guest
+    if text_of(tab, "#seen").lower_ascii() != thing { late_presses += 1 }
+    tab.press("space")
+  }
+
+  expect late_presses == 1
+  wait_for_paper(tab)
+  (names, stories) = (tab.texts(css(".notices b")), tab.texts(css(".notices li")))
+  expect names.size == 12 and names.sorted() == tab.texts(css(".guests b")).sorted()
+  for i, name in names {
+    seen = splashes.filter(((guest, _)) => guest == name).map(((_, thing)) => thing)
+    expect seen.all(thing => stories[i].lower_ascii().contains(thing))
+    expect seen.is_empty() == stories[i].contains("went home unattached")
+  }
+
+  expect stories.any(story => story.contains("Earlier in the evening"))
+}
+
+test "when the potion runs out, more presses neither splash nor skip the paper" {
+  tab = start_ball(open_game(), :vicarage)
+  empty_the_glass(tab)
+  wait_for_paper(tab)
+  tab.press("space")
+  tab.press("enter")
+  expect text_of(tab, "#opening").contains("ran dry, after 10 drops")
+  expect tab.texts(css(".paper footer button")) == ["The season", "Copy the column", "Play again"]
+  tab.click("Play again")
+  expect text_of(tab, "#drops") == "10 drops" and text_of(tab, "#time") == "1:30"
+}
 
 fn is_paper_up(tab: BrowserTab) -> Bool { tab.count(css(".paper")) == 1 }
 
