@@ -95,6 +95,14 @@ fn Twins.expect_guests_in_place(self) {
   }
 }
 
+test "the ballroom is painted" {
+  set_time_limit(2m)
+  tab = start_ball(open_game(), :vicarage)
+  wait(100ms)
+  box = tab.bounding_box(css("#ballroom"))
+  expect tab.color_at(css("#ballroom"), box.width / 2.0, box.height / 2.0).a == 255
+}
+
 test "each guest is drawn where they stand, in their own color" {
   set_time_limit(2m)
   Twins().expect_guests_in_place()

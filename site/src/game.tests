@@ -1,5 +1,5 @@
-// Whole nights with the hostess, played on the page. Each seed is one where the guests who are
-// needed soon come to the tray.
+// Whole nights on the page, and how they turn out for the hostess. Each seed is one where the
+// guests who are needed soon come to the tray.
 import test_tabs
 import ./testing/nights { lettered }
 import ./testing/tabs {

@@ -1,7 +1,63 @@
-import test_tabs { BrowserTab, becomes_true, css }
-import ./testing/tabs { open_game, start_ball }
+import test_tabs { BrowserTab, becomes_true, css, wait }
+import ./testing/tabs { open_game, open_on_phone, start_ball, take_gold_gazes, text_of }
 
 with test_tabs
+
+test "a splash that isn't late does what the words beside the button said that it would" {
+  set_time_limit(2m)
+  tab = start_ball(open_game(), :vicarage)
+  for drops in reverse 5..10 {
+    wait(1300ms)
+    (guest, seen) = (text_of(tab, "#nearest"), text_of(tab, "#seen"))
+    before = tab.texts(css(".guests li"))
+    tab.press("space")
+    for i, row in tab.texts(css(".guests li")) {
+      if row.starts_with(guest) {
+        expect row.lower_ascii() == "{guest} adores {seen}".lower_ascii()
+      } else {
+        expect row == before[i]
+      }
+    }
+
+    expect text_of(tab, "#drops") == "{drops} drops"
+  }
+}
+
+test "nobody counts toward the ring until the last match closes it" {
+  set_time_limit(2m)
+  tab = start_ball(open_game(), :vicarage)
+  for _ in 0..4 {
+    expect text_of(tab, "#ring") == "0 of 4"
+    take_gold_gazes(tab, 1)
+  }
+
+  expect text_of(tab, "#ring") == "4 of 4" and tab.count(css(".in-ring")) == 4
+  expect text_of(tab, "#chain") == "4"
+    and tab.is_visible("The ring is closed, and everybody dances!")
+}
+
+fn splash_when(tab: BrowserTab, guest: Str, seen: Str) {
+  expect becomes_true(
+    60s,
+    () => text_of(tab, "#nearest") == guest and text_of(tab, "#seen") == seen,
+  )
+  tab.press("space")
+}
+
+test "a couple is a ring of two, a hanger-on doesn't count, and a new splash breaks it up" {
+  set_time_limit(2m)
+  tab = start_ball(open_game(seed: 1), :vicarage)
+  splash_when(tab, "The Widow Thrice", "Mr. Dactyl")
+  splash_when(tab, "Mr. Dactyl", "The Widow Thrice")
+  expect tab.is_visible("Mr. Dactyl falls for the Widow Thrice.")
+  splash_when(tab, "Lady Marzipan", "Mr. Dactyl")
+  expect text_of(tab, "#ring") == "2 of 4" and text_of(tab, "#chain") == "3"
+  expect tab.texts(css(".in-ring b")) == ["The Widow Thrice", "Mr. Dactyl"]
+  splash_when(tab, "The Widow Thrice", "The coat rack")
+  expect text_of(tab, "#ring") == "0 of 4" and text_of(tab, "#chain") == "3"
+  expect tab.texts(css(".guests span"))
+    == ["adores the coat rack", "adores Mr. Dactyl", "adores the Widow Thrice", "is unattached"]
+}
 
 // The Regimental Ball has the longest title, and with seed 207 it soon shows the longest names too.
 fn wait_for_longest_names(tab: BrowserTab) {
@@ -58,4 +114,17 @@ test "in a window of any shape, the word on a wish is in view, and hides no othe
     others = tab.bounding_boxes(css(".controls small, #nearest, #seen, #splash, .dance-card"))
     expect not others.any(other => other.overlaps(stake))
   }
+}
+
+test "on a phone, the scores and the button are both in view, and a tap pours one drop" {
+  (width, height) = each((360, 640), (800, 380))
+  tab = open_on_phone(width: width, height: height)
+  expect not tab.overflows_horizontally(css("html"))
+  start_ball(tab, :royal, by_touch: true)
+  button = tab.bounding_box("Splash")
+  expect tab.bounding_box(css("h1")).y >= 0.0 and button.y + button.height <= F64(height)
+  expect not tab.overflows_horizontally(css("html"))
+  tab.tap("Splash")
+  tab.tap(css("#ballroom"))
+  expect text_of(tab, "#drops") == "16 drops"
 }
