@@ -1,12 +1,32 @@
 // Whole nights on the page, and how they turn out for the hostess. Each seed is one where the
 // guests who are needed soon come to the tray.
-import test_tabs
+import test_tabs { becomes_true, wait }
 import ./testing/nights { lettered }
 import ./testing/tabs {
   gold, has_farewell, open_game, read_paper, splash_all, standing, start_ball, text_of, winnings,
 }
 
 with test_tabs
+
+// README.md has this night as its example.
+test "four gold gazes at the Hop earn three hearts and the rosette" {
+  set_time_limit(3m)
+  tab = start_ball(open_game(seed: 5), :vicarage)
+  for news in [
+    "The Bishop of Snood falls for Dame Hilda Yonder.",
+    "Dame Hilda Yonder falls for Mr. Dactyl.",
+    "Mr. Dactyl falls for the Widow Thrice.",
+    "The Widow Thrice falls for the Bishop of Snood.",
+  ] {
+    expect becomes_true(60s, () => tab.is_visible(gold))
+    wait(200ms)
+    tab.press("space")
+    expect text_of(tab, ".dance-card [role=status]") == news
+  }
+
+  expect read_paper(tab) == "3 of 3 hearts, Rosette earned, yes"
+  expect tab.is_visible("On to The Rose Soirée")
+}
 
 test "a match shows as granted from its splash on, and its rosette is saved before the paper comes" {
   set_time_limit(3m)

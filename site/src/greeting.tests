@@ -114,3 +114,22 @@ test "presses that come too soon leave the card up, and it can still be left" {
   wait(1500ms)
   expect text_of(tab, "#time") == "2:29" and text_of(tab, "#drops") == "18 drops"
 }
+
+test "on the card, M turns the sound off or on just once, and P does nothing" {
+  tab = open_card(open_game(), :vicarage)
+  wait(500ms)
+  sound_button = css(".tools button:first-child")
+  tab.press("m")
+  expect tab.attribute(sound_button, "aria-label") == "Turn sound on"
+  tab.key_down("m")
+  for _ in 0..3 {
+    tab.key_repeat("m")
+    expect tab.attribute(sound_button, "aria-label") == "Turn sound off"
+  }
+
+  tab.key_up("m")
+  before = tab.screen()
+  tab.press("p")
+  wait(1.5s)
+  expect tab.screen() == before and tab.is_visible("Very good, madam")
+}

@@ -59,6 +59,21 @@ test "a couple is a ring of two, a hanger-on doesn't count, and a new splash bre
     == ["adores the coat rack", "adores Mr. Dactyl", "adores the Widow Thrice", "is unattached"]
 }
 
+test "the scores warn of the last two drops and the last fifteen seconds, and then dawn comes" {
+  set_time_limit(3m)
+  tab = start_ball(open_game(seed: 3), :vicarage)
+  for _ in 0..7 { tab.press("space") }
+  expect text_of(tab, "#drops") == "3 drops" and text_of(tab, ".low dd") == ""
+  tab.press("space")
+  expect text_of(tab, ".low dd") == "2 drops"
+  wait(74.4s)
+  expect text_of(tab, "#time") == "0:16" and text_of(tab, ".low dd") == "2 drops"
+  expect becomes_true(300ms, () => text_of(tab, "#time") == "0:15")
+  expect text_of(tab, ".low dd") == "2 drops|0:15"
+  wait(15.2s)
+  expect tab.is_visible("Dawn! The carriages are at the door.")
+}
+
 // The Regimental Ball has the longest title, and with seed 207 it soon shows the longest names too.
 fn wait_for_longest_names(tab: BrowserTab) {
   expect becomes_true(

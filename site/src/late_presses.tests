@@ -1,7 +1,7 @@
 // A press that comes just after a gold gaze, first on the rules alone, and then on the page.
 import math { pi }
 import random
-import test_tabs { css }
+import test_tabs { css, wait }
 import ./cast { Character }
 import ./floor { Floor }
 import ./footwork { step_seconds }
@@ -247,4 +247,17 @@ test "a press just after a gold gaze takes what the words say, if that one is no
   tab.press("space")
   expect crush_of(tab, "The Bishop of Snood") == "the harp"
   expect text_of(tab, "#drops") == "13 drops"
+}
+
+test "by the time that presses count after a pause, the quarter second is over" with test_tabs {
+  set_time_limit(2m)
+  tab = start_ball(open_game(seed: 3, frame_rate: 20), :vicarage, until: 2950ms)
+  tab.press("p")
+  tab.click("Carry on")
+  wait(100ms)
+  tab.press("space")
+  expect text_of(tab, "#drops") == "10 drops"
+  wait(400ms)
+  tab.press("space")
+  expect crush_of(tab, "The Widow Thrice") == "the waiter" and text_of(tab, "#drops") == "9 drops"
 }

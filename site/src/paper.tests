@@ -30,6 +30,16 @@ test "a win is reported in the paper, which leads on to the next ball" {
   expect text_of(tab, "#ring") == "0 of 6" and text_of(tab, "#drops") == "12 drops"
 }
 
+test "a win at the last ball has its own headline, and leads on to no other" {
+  set_time_limit(4m)
+  tab = start_ball(open_game(seed: 3), :royal)
+  take_gold_gazes(tab, 12)
+  expect text_of(tab, "#ring, #drops") == "12 of 12|6 drops"
+  wait_for_paper(tab)
+  expect text_of(tab, ".paper h2") == "Entire court elopes in a circle"
+  expect tab.texts(css(".paper button")) == ["The season", "Copy the column", "Play again"]
+}
+
 test "the clock runs down to dawn, and a quiet night is reported too" {
   set_time_limit(2m)
   tab = start_ball(open_game(), :vicarage)
@@ -42,7 +52,8 @@ test "the clock runs down to dawn, and a quiet night is reported too" {
   expect tab.is_visible("Play The Vicarage Hop")
 }
 
-test "the column can be copied" {
+test "the column can be copied, and its button says so for three seconds" {
+  set_time_limit(2m)
   tab = start_ball(open_game(), :vicarage)
   empty_the_glass(tab)
   wait_for_paper(tab)
@@ -51,6 +62,10 @@ test "the column can be copied" {
   lines = (tab.copied() else "").lines().map(line => Text(line))
   expect lines[5..]
     == tab.texts(css(".notices li")) + [Text("")] + tab.texts(css("#hostess, .reports li"))
+  wait(2.9s)
+  expect text_of(tab, ".copy") == "Copied"
+  wait(100ms)
+  expect text_of(tab, ".copy") == "Copy the column"
 }
 
 test "the largest ball's paper has a notice for all twelve, with each thing that they fell for" {

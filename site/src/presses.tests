@@ -134,3 +134,11 @@ test "pinching the room to zoom spills nothing" {
   for finger in 1..=2 { tab.finger_up(finger: finger) }
   expect text_of(tab, "#drops") == "10 drops"
 }
+
+test "a tap on the room with two fingers pours two drops" {
+  tab = start_ball(open_on_phone(), :vicarage, by_touch: true)
+  tab.finger_down(css("#ballroom"), 190.0, 200.0)
+  tab.finger_down(css("#ballroom"), 190.0, 260.0, finger: 2)
+  for finger in 1..=2 { tab.finger_up(finger: finger) }
+  expect text_of(tab, "#drops") == "8 drops"
+}

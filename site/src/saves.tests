@@ -63,6 +63,39 @@ test "hearts that were saved before there were wishes open unchanged, with no ro
   expect text_of(tab, "nav h2") == "The season"
 }
 
+test "the invitation shows the best of both places" {
+  tab = open_game()
+  tab.store(:local, "diary", `{"ratings":{"vicarage":3,"soiree":1}}`)
+  tab.store(:local, "rosettes", `{"balls":["vicarage"]}`)
+  tab.store(:unsent, "lasting-diary", `{"ratings":{"vicarage":1,"soiree":2}}`)
+  tab.store(:unsent, "lasting-rosettes", `{"balls":["soiree"]}`)
+  tab.reload()
+  expect winnings(tab) == "3* 2* 0 0 0" and tab.is_visible("Play The Regimental Ball")
+}
+
+test "a bad rating loses the hearts of its own place, and nothing else" {
+  tab = open_game()
+  tab.store(:local, "diary", `{"ratings":{"vicarage":99,"royal":3}}`)
+  tab.store(:local, "rosettes", `{"balls":["royal"]}`)
+  tab.store(:unsent, "lasting-diary", `{"ratings":{"soiree":2}}`)
+  tab.reload()
+  expect winnings(tab) == "0 2 0 0 0*"
+}
+
+test "a win is added to both places, and only the older one takes in the other's rosettes" {
+  set_time_limit(2m)
+  tab = open_game(seed: 5)
+  tab.store(:local, "diary", `{"ratings":{"soiree":1}}`)
+  tab.store(:local, "rosettes", `{"balls":["soiree"]}`)
+  tab.store(:unsent, "lasting-diary", `{"ratings":{"royal":2}}`)
+  tab.store(:unsent, "lasting-rosettes", `{"balls":["royal"]}`)
+  _ = splash_all(start_ball(tab, :vicarage), "AB BC CD DA")
+  expect tab.stored(:local, "diary") == `{"ratings":{"soiree":1,"vicarage":3}}`
+  expect tab.stored(:local, "rosettes") == `{"balls":["soiree","royal","vicarage"]}`
+  expect tab.stored(:unsent, "lasting-diary") == `{"ratings":{"royal":2,"vicarage":3}}`
+  expect tab.stored(:unsent, "lasting-rosettes") == `{"balls":["royal","vicarage"]}`
+}
+
 test "two tabs that are played at the same time lose none of each other's winnings" {
   set_time_limit(4m)
   (first, second) = (start_ball(open_game(seed: 5), :vicarage), open_game(seed: 5))

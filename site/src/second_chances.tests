@@ -173,3 +173,31 @@ test "a guest who trails after the waiter's admirer is fetched, and the words sh
   expect crush_of(tab, "The Bishop of Snood") == "Colonel Bluster"
   expect standing(tab) == "Granted"
 }
+
+test "two enemies who adore each other get no tick for as long as that lasts" {
+  var party = party_at(:soiree, 33, 7.0, presses: [2.5, 7.0])
+  enemies = party.hearts.ring()
+  expect enemies.sorted() == [lettered(party, 'C'), lettered(party, 'D')].sorted()
+  while goes_on(edit party) {
+    if enemies.has(party.floor.nearest_guest()) { expect party.wish_at_stake() is none }
+  }
+}
+
+test "once one of two adoring enemies has been splashed, the other gets a tick" with test_tabs {
+  set_time_limit(4m)
+  tab = start_ball(open_game(seed: 33), :soiree, until: 2.5s)
+  tab.press("space")
+  wait(4.5s)
+  tab.press("space")
+  expect crush_of(tab, "Madame Vibrato") == "the Widow Thrice"
+  expect crush_of(tab, "The Widow Thrice") == "Madame Vibrato" and text_of(tab, "#ring") == "2 of 6"
+  wait(38s)
+  tab.press("space")
+  expect crush_of(tab, "The Widow Thrice") == "the wallpaper"
+  expect standing(tab) == "Not granted|Not granted"
+  wait(31.5s)
+  expect text_of(tab, "#nearest, #seen, #stake")
+    == "Madame Vibrato|The wallpaper|Would grant a wish"
+  tab.press("space")
+  expect standing(tab) == "Not granted|Granted"
+}
