@@ -40,8 +40,8 @@ pub spec fn would_help(hearts: Hearts, guest: Int, other: Int) -> Bool {
 }
 
 // The advice names every match that would help, and no other.
-pub spec fn is_advice_for(matches: [List<Int>], hearts: Hearts) -> Bool {
-  matches.size == hearts.crushes.size and every guest, others in matches {
+pub spec fn is_advice_for(advice: [List<Int>], hearts: Hearts) -> Bool {
+  advice.size == hearts.crushes.size and every guest, others in advice {
     every other: Int { others.has(other) == would_help(hearts, guest, other) }
   }
 }
@@ -51,10 +51,10 @@ pub fn good_matches(hearts: Hearts) -> List<List<Int>> {
   claim is_advice_for(result, hearts)
 
   needed = splashes_needed(hearts)
-  var matches = List.filled(hearts.crushes.size, List<Int>())
+  var advice = List.filled(hearts.crushes.size, List<Int>())
   for guest in 0..hearts.crushes.size {
     for other in 0..hearts.crushes.size {
-      invariant every who, others in matches {
+      invariant every who, others in advice {
         every whom: Int {
           others.has(whom)
             == ((who < guest or (who == guest and whom < other)) and would_help(hearts, who, whom))
@@ -62,11 +62,11 @@ pub fn good_matches(hearts: Hearts) -> List<List<Int>> {
       }
 
       if other == guest { continue }
-      if splashes_needed(with_match(hearts, guest, other)) < needed { matches[guest].push(other) }
+      if splashes_needed(with_match(hearts, guest, other)) < needed { advice[guest].push(other) }
     }
   }
 
-  matches
+  advice
 }
 
 // Counts the guests in the longest line of admirers. One guest alone isn't a line.

@@ -27,7 +27,7 @@ test "for every party of four, the count is that of the closest ring, and there'
   changes = rings_of_four.map(ring => [0, 1, 2, 3].count(guest => ring[guest] != plan[guest]))
   hearts = hearts_of(plan)
   expect splashes_needed(hearts) == changes.min()
-  expect good_matches(hearts).all(matches => matches.is_empty()) == hearts.is_one_ring()
+  expect good_matches(hearts).all(others => others.is_empty()) == hearts.is_one_ring()
 }
 
 test splashes_needed {

@@ -46,28 +46,28 @@ fn Offer.length_of_glance(self, glance: F64) -> F64 {
 // doesn't stay for a look round the room, which would use up the night of one who ignores the
 // wishes. Nor does he stay with one who was fetched, since others may be overdue too. If they have
 // no intended, half a turn is enough to look away from their enemy.
-pub fn Offer.is_over(self, matches: [Int], glance: F64) -> Bool {
+pub fn Offer.is_over(self, good_matches: [Int], glance: F64) -> Bool {
   if @sees_intended() and @rested < @length_of_glance(glance) { return false }
   has_had_chance = if @intended is none { @was_fetched and @turned > pi } else { not @is_seeking }
-  if has_had_chance and (@was_fetched or matches.is_empty()) { return true }
+  if has_had_chance and (@was_fetched or good_matches.is_empty()) { return true }
   @turned > tau * 1.3 or @seconds > longest_offer
 }
 
-// `matches` lists those that it would help for the guest to fall for.
-pub fn Offer.step(edit self, edit floor: Floor, matches: [Int], glance: F64) {
+// `good_matches` lists those that it would help for the guest to fall for.
+pub fn Offer.step(edit self, edit floor: Floor, good_matches: [Int], glance: F64) {
   claim floor.guests.size == old floor.guests.size
 
   clear_space(edit floor, @guest)
-  if @hopeful(matches, glance) is some(hopeful) {
+  if @hopeful(good_matches, glance) is some(hopeful) {
     part_the_crowd(edit floor, @guest, hopeful)
     peer_round(edit floor, @guest, hopeful)
   }
 
   if floor.nearest_guest() == @guest {
     if @is_seeking and @intended is some(intended) {
-      @seek(edit floor, intended, matches, glance)
+      @seek(edit floor, intended, good_matches, glance)
     } else {
-      @look_round(edit floor, matches, glance)
+      @look_round(edit floor, good_matches, glance)
     }
   }
 
@@ -76,9 +76,9 @@ pub fn Offer.step(edit self, edit floor: Floor, matches: [Int], glance: F64) {
 
 // Picks the one that the guest should have a clear view of. That's whoever their eye is resting on,
 // if it's worth a splash, since a slip onto someone who walked across can cost the rosette.
-fn Offer.hopeful(self, matches: [Int], glance: F64) -> Int? {
-  if @is_lingering(matches, glance) and @seen is :guest(other) { return other }
-  if @is_seeking { @intended } else { matches.first() }
+fn Offer.hopeful(self, good_matches: [Int], glance: F64) -> Int? {
+  if @is_lingering(good_matches, glance) and @seen is :guest(other) { return other }
+  if @is_seeking { @intended } else { good_matches.first() }
 }
 
 // The guest steps up to the tray and the others stand back, so it's plain who's nearest. The
@@ -126,8 +126,8 @@ fn peer_round(edit floor: Floor, viewer: Int, hopeful: Int) {
 
 // The guest's eye takes the shorter way to their intended. It still rests on each good match that
 // it meets, or their gaze would flash gold too briefly to be taken.
-fn Offer.seek(edit self, edit floor: Floor, intended: Int, matches: [Int], glance: F64) {
-  if @is_lingering(matches, glance) {
+fn Offer.seek(edit self, edit floor: Floor, intended: Int, good_matches: [Int], glance: F64) {
+  if @is_lingering(good_matches, glance) {
     keep_in_view(edit floor, @guest, @seen)
   } else {
     turn_to(edit floor.guests[@guest], copy floor.guests[intended].position)
@@ -140,12 +140,12 @@ fn Offer.seek(edit self, edit floor: Floor, intended: Int, matches: [Int], glanc
 // The guest's eye rests on each thing for one glance, and then sweeps on to the next. Only a good
 // match or the intended gets another, or a neighbor who kept drifting into view would use up the
 // offer.
-fn Offer.look_round(edit self, edit floor: Floor, matches: [Int], glance: F64) {
+fn Offer.look_round(edit self, edit floor: Floor, good_matches: [Int], glance: F64) {
   before = floor.guests[@guest].facing
   if @rested < @length_of_glance(glance) and @seen != :wallpaper and not @passed_over.has(@seen) {
     keep_in_view(edit floor, @guest, @seen)
   } else {
-    if not @is_drawn_to_seen(matches) { @passed_over.add(@seen) }
+    if not @is_drawn_to_seen(good_matches) { @passed_over.add(@seen) }
     floor.guests[@guest].facing += gaze_speed * step_seconds
   }
 
@@ -153,12 +153,12 @@ fn Offer.look_round(edit self, edit floor: Floor, matches: [Int], glance: F64) {
   @turned += floor.guests[@guest].facing - before
 }
 
-fn Offer.is_drawn_to_seen(self, matches: [Int]) -> Bool {
-  @sees_intended() or (@seen is :guest(other) and matches.has(other))
+fn Offer.is_drawn_to_seen(self, good_matches: [Int]) -> Bool {
+  @sees_intended() or (@seen is :guest(other) and good_matches.has(other))
 }
 
-fn Offer.is_lingering(self, matches: [Int], glance: F64) -> Bool {
-  @is_drawn_to_seen(matches) and @rested < @length_of_glance(glance)
+fn Offer.is_lingering(self, good_matches: [Int], glance: F64) -> Bool {
+  @is_drawn_to_seen(good_matches) and @rested < @length_of_glance(glance)
 }
 
 fn Offer.take_in(edit self, floor: Floor) {

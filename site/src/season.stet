@@ -4,9 +4,9 @@ import ./vector { Vector }
 
 // `drops` is how many splashes the potion holds, and `seconds` is the time until dawn. `glance` is
 // how many seconds a guest's eye rests on each thing, which is the player's window to press.
-// `matches` and `feuds` count the hostess's wishes.
+// `love_matches` and `feuds` count the hostess's wishes.
 pub table Ball | title: Str | guest_count: Size | drops: Size | seconds: F64 | glance: F64
-    | matches: Size | feuds: Size {
+    | love_matches: Size | feuds: Size {
   vicarage   | "The Vicarage Hop"    | 4  | 10 | 90.0  | 0.8  | 1 | 0
   soiree     | "The Rose Soirée"     | 6  | 12 | 100.0 | 0.62 | 1 | 1
   regimental | "The Regimental Ball" | 8  | 14 | 120.0 | 0.52 | 2 | 1

@@ -6,7 +6,7 @@ import ./footwork { step_seconds, walk }
 import ./hearts { Hearts }
 import ./offer { Offer }
 import ./vector { Vector }
-import ./wishes { Wish, intended, is_wayward }
+import ./wishes { Wish, intended, is_owed_a_chance }
 
 const brisk_speed = 165.0
 const dawdling_speed = 14.0
@@ -52,30 +52,32 @@ fn Rounds.leave(edit self, guest: Int) {
   @snubs[guest] = snub_seconds
 }
 
-// `matches` lists, for each guest, those that it would help for them to fall for.
+// `good_matches` lists, for each guest, those that it would help for them to fall for.
 pub fn Rounds.step(
   edit self,
   edit floor: Floor,
-  matches: [List<Int>],
+  good_matches: [List<Int>],
   wishes: [Wish],
   hearts: Hearts,
   glance: F64,
 ) {
-  require floor.guests.size == matches.size > 0
+  require floor.guests.size == good_matches.size > 0
   claim floor.guests.size == old floor.guests.size
 
   @count_waits(wishes, hearts)
-  is_wanted =
-    List.filled_by(matches.size, guest => not matches[guest].is_empty() or @waits.has(guest))
+  is_wanted = List.filled_by(
+    good_matches.size,
+    guest => not good_matches[guest].is_empty() or @waits.has(guest),
+  )
   @hurry -= step_seconds
   if @offer is none { @forget_snubs() }
   @circle(edit floor, is_wanted)
   if @offer is none and @hurry <= 0.0 { @make_offer(floor, is_wanted, wishes) }
   if edit @offer is some(offer) {
     guest = offer.guest
-    is_second_chance = offer.was_fetched or matches[guest].is_empty()
-    offer.step(edit floor, matches[guest], glance)
-    if offer.is_over(matches[guest], glance) or not is_wanted[guest] {
+    is_second_chance = offer.was_fetched or good_matches[guest].is_empty()
+    offer.step(edit floor, good_matches[guest], glance)
+    if offer.is_over(good_matches[guest], glance) or not is_wanted[guest] {
       @leave(guest)
 
       // Hurrying on from a second chance could take him past the same good match on every lap.
@@ -86,7 +88,7 @@ pub fn Rounds.step(
 
 fn Rounds.count_waits(edit self, wishes: [Wish], hearts: Hearts) {
   for guest in 0..hearts.crushes.size {
-    if not is_wayward(wishes, hearts, guest) {
+    if not is_owed_a_chance(wishes, hearts, guest) {
       _ = @waits.swap_remove(guest)
     } else if @guest_at_tray() == guest {
       @waits[guest] = 0.0

@@ -53,26 +53,26 @@ pub spec fn can_all_be_granted(wishes: [Wish], guest_count: Int) -> Bool {
 
 // The hostess pictures the whole party in a ring, and reads her wishes off it, so they can't clash.
 pub fn draw(ball: Ball, seed: Int) -> List<Wish> {
-  claim result.size == ball.matches + ball.feuds
-  claim every i, wish in result { (wish.kind == :love_match) == (i < ball.matches) }
+  claim result.size == ball.love_matches + ball.feuds
+  claim every i, wish in result { (wish.kind == :love_match) == (i < ball.love_matches) }
   claim name_different_guests(result, ball.guest_count)
   claim can_all_be_granted(result, ball.guest_count)
 
   // A stream of their own leaves the seed's guests, and their strolls, as they'd be without wishes.
   var rng = random.stream(seed, 1), ring = List.filled_by(ball.guest_count, guest => guest)
   rng.shuffle(edit ring)
-  wishes = List.filled_by(ball.matches + ball.feuds, i => read_off(ring, ball, i))
+  wishes = List.filled_by(ball.love_matches + ball.feuds, i => read_off(ring, ball, i))
   proof her_ring_grants_them(ring, ball, wishes)
   wishes
 }
 
 // The matches are neighbors at the start of the ring. The feuds come after, with others in between.
 fn read_off(ring: [Int], ball: Ball, i: Int) -> Wish {
-  if i < ball.matches {
+  if i < ball.love_matches {
     return Wish { kind: :love_match, first: ring[2 * i], second: ring[2 * i + 1] }
   }
 
-  place = ball.matches + i
+  place = ball.love_matches + i
   Wish { kind: :feud, first: ring[place], second: ring[place + ball.feuds + 1] }
 }
 
@@ -81,8 +81,8 @@ pub fn intended(wishes: [Wish], guest: Int) -> Int? {
   wishes.first_where(wish => wish.kind == :love_match and wish.first == guest)?.second
 }
 
-// Says whether a guest should adore someone and doesn't, or adores their enemy.
-pub fn is_wayward(wishes: [Wish], hearts: Hearts, guest: Int) -> Bool {
+// A second chance is owed to a guest who should adore someone and doesn't, or adores their enemy.
+pub fn is_owed_a_chance(wishes: [Wish], hearts: Hearts, guest: Int) -> Bool {
   wishes.any(wish => match wish.kind {
     :love_match => wish.first == guest and not wish.is_granted(hearts)
     :feud => wish.names(guest) and hearts.sweetheart(guest) is some(other) and wish.names(other)

@@ -33,16 +33,16 @@ test "any guest may be wished on any other" {
   expect Set.of(List.filled_by(200, seed => draw(:vicarage, seed))).size == 4 * 3
 }
 
-test "the wayward are those who have to change their minds, and not those that they're wished on" {
+test "a chance is owed to those who must change their minds, and not to those they're wished on" {
   wishes = [
     Wish { kind: :love_match, first: 0, second: 1 },
     Wish { kind: :feud, first: 2, second: 3 },
   ]
-  (plan, wayward) = each(("----", "0"), ("r0--", "0"), ("1-01", ""), ("1-3-", "2"), ("2-32", "023"))
+  (plan, owed) = each(("----", "0"), ("r0--", "0"), ("1-01", ""), ("1-3-", "2"), ("2-32", "023"))
   hearts = hearts_of(plan)
   expect [0, 1, 2, 3]
-      .filter(guest => is_wayward(wishes, hearts, guest))
+      .filter(guest => is_owed_a_chance(wishes, hearts, guest))
       .map(guest => "{guest}")
       .join("")
-    == wayward
+    == owed
 }

@@ -27,7 +27,7 @@ fn joined_up(ring: [Int]) -> Hearts {
 
 proof fn her_ring_grants_them(ring: [Int], ball: Ball, wishes: [Wish]) {
   require ring.size == ball.guest_count and lists_everyone_once(ring)
-  require wishes.size == ball.matches + ball.feuds
+  require wishes.size == ball.love_matches + ball.feuds
   require every i, wish in wishes { wish == read_off(ring, ball, i) }
   claim can_all_be_granted(wishes, ball.guest_count)
 
