@@ -15,13 +15,25 @@ const longest_offer = 9.0
 // This is in radians a second, and is slow enough that no step skips a guest across the room.
 const gaze_speed = 3.6
 
+// Why the waiter has stopped:
+// - `good_match`: he's passing a guest who could bring the ring closer.
+// - `second_chance`: he's passing one who couldn't, but who's owed a second chance.
+// - `overdue`: he's fetching one who has waited too long for theirs.
+//
+// The guest may look round as far as `widest_turn`. That's short when they're overdue, since others
+// may be too, and half a turn is enough to look away from an enemy.
+pub table Stop  | is_for_a_wish: Bool | is_from_afar: Bool | widest_turn: F64 {
+  good_match    | false               | false              | tau * 1.3
+  second_chance | true                | false              | tau * 1.3
+  overdue       | true                | true               | pi
+}
+
 // The guest's eye has `turned` so far, and has `rested` for so many seconds on what they've `seen`.
-// One who's wished to adore their `intended` begins by seeking them out. One who `was_fetched` has
-// been called over for a second chance.
+// One who's wished to adore their `intended` begins by seeking them out.
 pub type Offer {
   pub readonly guest: Int,
+  pub readonly stop: Stop,
   pub readonly rested: F64 = 0.0,
-  pub readonly was_fetched: Bool,
   seen: Thing,
   intended: Int?,
   is_seeking: Bool,
@@ -30,10 +42,10 @@ pub type Offer {
   seconds: F64 = 0.0,
 }
 
-pub fn Offer.new(floor: Floor, guest: Int, intended: Int?, was_fetched: Bool = false) -> Offer {
+pub fn Offer.new(floor: Floor, guest: Int, stop: Stop, intended: Int?) -> Offer {
   // What they see from across the room doesn't count toward a glance.
-  seen = if was_fetched { Thing.wallpaper } else { floor.first_in_sight(guest) }
-  Offer { guest, intended, seen, was_fetched, is_seeking: intended is not none }
+  seen = if stop.is_from_afar { Thing.wallpaper } else { floor.first_in_sight(guest) }
+  Offer { guest, stop, intended, seen, is_seeking: intended is not none }
 }
 
 fn Offer.sees_intended(self) -> Bool { @seen is :guest(other) and @intended == other }
@@ -42,15 +54,12 @@ fn Offer.length_of_glance(self, glance: F64) -> F64 {
   if @sees_intended() { 2.0 * glance } else { glance }
 }
 
-// The waiter never cuts short a look at the intended. But if that was all that he stopped for, he
-// doesn't stay for a look round the room, which would use up the night of one who ignores the
-// wishes. Nor does he stay with one who was fetched, since others may be overdue too. If they have
-// no intended, half a turn is enough to look away from their enemy.
-pub fn Offer.is_over(self, good_matches: [Int], glance: F64) -> Bool {
+// The waiter never cuts short a look at the intended, but a stop for a wish ends with that look.
+pub fn Offer.is_over(self, glance: F64) -> Bool {
   if @sees_intended() and @rested < @length_of_glance(glance) { return false }
-  has_had_chance = if @intended is none { @was_fetched and @turned > pi } else { not @is_seeking }
-  if has_had_chance and (@was_fetched or good_matches.is_empty()) { return true }
-  @turned > tau * 1.3 or @seconds > longest_offer
+  has_seen_intended = @intended is not none and not @is_seeking
+  if @stop.is_for_a_wish and has_seen_intended { return true }
+  @turned > @stop.widest_turn or @seconds > longest_offer
 }
 
 // `good_matches` lists those that it would help for the guest to fall for.

@@ -32,7 +32,7 @@ pub type Party {
   pub readonly seconds: F64 = 0.0,
   pub readonly ending: Ending? = none,
   pub readonly good_matches: List<List<Int>>,
-  pub readonly rounds: Rounds = Rounds(),
+  pub readonly rounds: Rounds,
   latest_gold: GoldGaze? = none,
   rng: Rng,
 }
@@ -79,6 +79,7 @@ pub fn Party.new(ball: Ball, seed: Int, has_hostess: Bool = true) -> Party {
     wishes: if has_hostess { wishes.draw(ball, seed) } else { [] },
     floor: Floor { guests, waiter: at_the_door, props: ball.props() },
     good_matches: matchmaking.good_matches(hearts),
+    rounds: Rounds(ball.guest_count),
     hearts,
   }
 }
