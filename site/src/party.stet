@@ -1,4 +1,5 @@
-// One night at one ball. Only `splash` can change who adores what.
+// One night at one ball. Two things can happen in it: a `splash`, which alone can change who adores
+// what, and a `step`, which lets a moment pass.
 import math { pi, tau }
 import random { Rng }
 import ./cast { Character }
@@ -12,6 +13,8 @@ import ./things { Thing }
 import ./vector { Vector }
 import ./waiter { Rounds }
 import ./wishes { Effect, Wish }
+
+part proofs/forgiving
 
 // A press is forgiven for this long after a gold gaze ends.
 const allowance_seconds = 0.25
@@ -93,79 +96,6 @@ fn arrival(guest: Int, guest_count: Int) -> Person {
   }
 }
 
-pub fn Party.drops_left(self) -> Int {
-  claim result >= 0 and result + @splashes.size == @ball.drops
-
-  @ball.drops - @splashes.size
-}
-
-// The clock stops at the splash that ends the night, though the dancing goes on.
-pub fn Party.seconds_left(self) -> F64 {
-  if @ending is none or @ending == Ending.dawn { return max(@ball.seconds - @seconds, 0.0) }
-  @ball.seconds - (@splashes.last()?.seconds else 0.0)
-}
-
-// Says whether the guest at the tray is looking at a good match. A splash in passing may do as
-// well, but the chance is gone too soon to be worth pointing out.
-pub fn Party.is_good_moment(self) -> Bool {
-  spec nearest = @floor.nearest_guest()
-  claim result
-    == (@rounds.guest_at_tray() == nearest
-      and @floor.first_in_sight(nearest) is :guest(other)
-      and matchmaking.would_help(@hearts, nearest, other))
-
-  @gold_gaze() is not none
-}
-
-fn Party.gold_gaze(self) -> GoldGaze? {
-  guest = try @rounds.guest_at_tray()
-  if @floor.nearest_guest() != guest { return none }
-  :guest(other) = @floor.first_in_sight(guest) else return none
-  if not @good_matches[guest].has(other) { return none }
-  GoldGaze { guest, other, ends: @seconds + step_seconds }
-}
-
-// Says what splashing the guest at the tray would do for the hostess, whether or not it's a good
-// moment.
-pub fn Party.wish_at_stake(self) -> Effect? {
-  guest = @floor.nearest_guest()
-  if @rounds.guest_at_tray() != guest { return none }
-  wish = try @wishes.first_where(wish => wish.names(guest))
-  var after = copy @hearts
-  after.fall_for(guest, @floor.first_in_sight(guest))
-  if wish.is_granted(after) == wish.is_granted(@hearts) { return none }
-  if wish.is_granted(after) { :grants } else { :spoils }
-}
-
-// The gaze is gold just now, and is first in that guest's sight.
-spec fn Party.is_showing(self, gaze: GoldGaze) -> Bool {
-  @is_good_moment()
-    and gaze.guest == @floor.nearest_guest()
-    and @floor.first_in_sight(gaze.guest) == :guest(gaze.other)
-}
-
-// If a press now would be late, this gives the one that the gold gaze was on.
-fn Party.late_match(self) -> Int? {
-  claim (result is not none)
-    == (@latest_gold is some(gaze)
-      and gaze.guest == @floor.nearest_guest()
-      and @seconds - gaze.ends <= 0.25 + step_seconds / 2.0
-      and not @is_good_moment()
-      and @wish_at_stake() != Effect.grants
-      and @floor.with_look(gaze.guest, gaze.other).first_in_sight(gaze.guest) == :guest(gaze.other))
-  claim if result is not none { result == @latest_gold?.other }
-
-  gaze = try @latest_gold
-  if gaze.guest != @floor.nearest_guest() { return none }
-
-  // The extra half step keeps rounding from deciding the last moment.
-  is_soon_enough = @seconds - gaze.ends <= allowance_seconds + step_seconds / 2.0
-  if not is_soon_enough or @is_good_moment() or @wish_at_stake() == Effect.grants { return none }
-  looking_back = @floor.with_look(gaze.guest, gaze.other)
-  if looking_back.first_in_sight(gaze.guest) != :guest(gaze.other) { return none }
-  gaze.other
-}
-
 // Splashes the guest who's nearest the waiter. Once the night is over, it does nothing.
 pub fn Party.splash(edit self) -> Splash? {
   claim (result is none) == (old @ending is not none)
@@ -234,32 +164,6 @@ pub fn Party.splash(edit self) -> Splash? {
   splash
 }
 
-// Only the claims below use this, since a claim can't edit a party.
-fn splashed(party: Party) -> Party {
-  var after = copy party
-  _ = after.splash()
-  after
-}
-
-// A late press comes out just as one on the gaze itself would have, `then`. The steps in between
-// leave alone all that's required here to be the same.
-pub proof fn late_is_as_if_in_time(then: Party, now: Party) {
-  require now.late_match() is not none, now.latest_gold is some(gaze) and then.is_showing(gaze)
-  require then.ending is none, now.ending is none, now.ball == then.ball
-  require identical(now.hearts, then.hearts), identical(now.splashes, then.splashes)
-  require identical(now.wishes, then.wishes)
-
-  spec in_time = splashed(then)
-  spec late = splashed(now)
-  claim identical(late.hearts, in_time.hearts) and late.drops_left() == in_time.drops_left()
-  claim late.ending == in_time.ending and late.rating() == in_time.rating()
-  claim late.earns_rosette() == in_time.earns_rosette()
-  claim (then.wish_at_stake() == Effect.grants)
-    == wishes.is_newly_granted(now.wishes, now.hearts, late.hearts)
-  claim (then.wish_at_stake() == Effect.spoils)
-    == wishes.is_newly_granted(now.wishes, late.hearts, now.hearts)
-}
-
 // Lets a moment pass. The dancing goes on after the night has been decided.
 pub fn Party.step(edit self) {
   claim identical(@hearts, old @hearts) and identical(@splashes, old @splashes)
@@ -283,6 +187,79 @@ pub fn Party.step(edit self) {
   @rounds.step(edit @floor, @good_matches, @wishes, @hearts, @ball.glance)
   if @ending is none and @seconds >= @ball.seconds { @ending = :dawn }
   if @gold_gaze() is some(gaze) { @latest_gold = gaze }
+}
+
+// Says whether the guest at the tray is looking at a good match. A splash in passing may do as
+// well, but the chance is gone too soon to be worth pointing out.
+pub fn Party.is_good_moment(self) -> Bool {
+  spec nearest = @floor.nearest_guest()
+  claim result
+    == (@rounds.guest_at_tray() == nearest
+      and @floor.first_in_sight(nearest) is :guest(other)
+      and matchmaking.would_help(@hearts, nearest, other))
+
+  @gold_gaze() is not none
+}
+
+fn Party.gold_gaze(self) -> GoldGaze? {
+  guest = try @rounds.guest_at_tray()
+  if @floor.nearest_guest() != guest { return none }
+  :guest(other) = @floor.first_in_sight(guest) else return none
+  if not @good_matches[guest].has(other) { return none }
+  GoldGaze { guest, other, ends: @seconds + step_seconds }
+}
+
+// Says what splashing the guest at the tray would do for the hostess, whether or not it's a good
+// moment.
+pub fn Party.wish_at_stake(self) -> Effect? {
+  guest = @floor.nearest_guest()
+  if @rounds.guest_at_tray() != guest { return none }
+  wish = try @wishes.first_where(wish => wish.names(guest))
+  var after = copy @hearts
+  after.fall_for(guest, @floor.first_in_sight(guest))
+  if wish.is_granted(after) == wish.is_granted(@hearts) { return none }
+  if wish.is_granted(after) { :grants } else { :spoils }
+}
+
+// The gaze is gold just now, and is first in that guest's sight.
+spec fn Party.is_showing(self, gaze: GoldGaze) -> Bool {
+  @is_good_moment()
+    and gaze.guest == @floor.nearest_guest()
+    and @floor.first_in_sight(gaze.guest) == :guest(gaze.other)
+}
+
+// If a press now would be late, this gives the one that the gold gaze was on.
+fn Party.late_match(self) -> Int? {
+  claim (result is not none)
+    == (@latest_gold is some(gaze)
+      and gaze.guest == @floor.nearest_guest()
+      and @seconds - gaze.ends <= 0.25 + step_seconds / 2.0
+      and not @is_good_moment()
+      and @wish_at_stake() != Effect.grants
+      and @floor.with_look(gaze.guest, gaze.other).first_in_sight(gaze.guest) == :guest(gaze.other))
+  claim if result is not none { result == @latest_gold?.other }
+
+  gaze = try @latest_gold
+  if gaze.guest != @floor.nearest_guest() { return none }
+
+  // The extra half step keeps rounding from deciding the last moment.
+  is_soon_enough = @seconds - gaze.ends <= allowance_seconds + step_seconds / 2.0
+  if not is_soon_enough or @is_good_moment() or @wish_at_stake() == Effect.grants { return none }
+  looking_back = @floor.with_look(gaze.guest, gaze.other)
+  if looking_back.first_in_sight(gaze.guest) != :guest(gaze.other) { return none }
+  gaze.other
+}
+
+pub fn Party.drops_left(self) -> Int {
+  claim result >= 0 and result + @splashes.size == @ball.drops
+
+  @ball.drops - @splashes.size
+}
+
+// The clock stops at the splash that ends the night, though the dancing goes on.
+pub fn Party.seconds_left(self) -> F64 {
+  if @ending is none or @ending == Ending.dawn { return max(@ball.seconds - @seconds, 0.0) }
+  @ball.seconds - (@splashes.last()?.seconds else 0.0)
 }
 
 // A closed ring earns one heart, or two with no more than two drops wasted, or three with none.
