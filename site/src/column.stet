@@ -18,13 +18,7 @@ pub fn notices(party: Party) -> List<Notice> {
       and notice.is_in_ring == party.hearts.ring().has(notice.guest)
   }
 
-  claim every notice in result {
-    every splash in party.splashes {
-      splash.guest != notice.guest or notice.attachments.has(splash.thing)
-    }
-  }
-
-  // Nothing is made up or out of order, and the last attachment is the one that stands.
+  // Nothing is left out, made up or out of order, and the last attachment is the one that stands.
   claim every notice in result {
     notice.attachments == history(party.splashes, notice.guest)
       and notice.attachments.last() == notice.crush
