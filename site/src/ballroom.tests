@@ -43,7 +43,7 @@ fn Twins.splash(edit self) {
     thing => capitalized(name_of(@party, thing))
   )
   expect @tab.texts(css("#nearest, #seen")) == names
-  expect @tab.is_visible("Sees a good match") == @party.is_good_moment()
+  expect @tab.is_visible("Sees a good match") == @party.gaze().is_gold
   @tab.press("space")
   _ = @party.splash()
 }
@@ -120,15 +120,15 @@ test "a click on the party behind the invitation splashes nobody" {
 test "the gaze is drawn the way that the nearest guest faces, and is gold for a good match" {
   set_time_limit(2m)
   var twins = Twins()
-  is_good = each(true, false)
+  is_gold = each(true, false)
   twins.wait_for(
     "an arrowhead in plain view",
-    party => party.is_good_moment() == is_good and bare_arrowhead(party) is not none,
+    party => party.gaze().is_gold == is_gold and bare_arrowhead(party) is not none,
   )
   arrowhead = bare_arrowhead(twins.party) else panic("it was there a moment ago")
   expect is_painted(
     twins.color_at(arrowhead),
-    if is_good { (255, 214, 64) } else { (200, 220, 255) },
+    if is_gold { (255, 214, 64) } else { (200, 220, 255) },
   )
 }
 
@@ -141,7 +141,7 @@ test "a gaze that would grant a wish carries a tick, and one that would spoil it
   set_time_limit(3m)
   (effect, ground) = each((Effect.grants, (143, 240, 188)), (Effect.spoils, (208, 31, 60)))
   var twins = if effect == :grants { Twins() } else { Twins(ball: :soiree, seed: 33) }
-  twins.wait_for("a wish at stake", party => party.wish_at_stake() == effect)
+  twins.wait_for("a wish at stake", party => party.gaze().stake == effect)
   (floor, guest) = (twins.party.floor, twins.party.floor.nearest_guest())
   length = floor.sight_distance(guest, floor.first_in_sight(guest)) else panic("it's on a guest")
   middle = twins.place(guest) + Vector.polar(floor.guests[guest].facing, (length + 19.0) / 2.0)
@@ -184,7 +184,7 @@ test "a chain's ribbons are pink, and turn gold when it closes" {
   set_time_limit(4m)
   var twins = Twins()
   for made in 1..=4 {
-    twins.wait_for("a good moment", party => party.is_good_moment())
+    twins.wait_for("a gold gaze", party => party.gaze().is_gold)
     admirer = twins.party.floor.nearest_guest()
     twins.splash()
     if made == 1 {
@@ -241,7 +241,7 @@ test "in a crowd, no gold heart or badge is painted over a face" {
   set_time_limit(2m)
   var twins = Twins(ball: :royal, seed: 3)
   favors = ["#ffd640", "#ffc2de", "#a8f0d4", "#bcd8ff", "#e0c4ff"]
-  twins.wait_for("a good moment", party => party.is_good_moment())
+  twins.wait_for("a gold gaze", party => party.gaze().is_gold)
   for _ in 0..6 {
     for guest in 0..12 {
       for height in [35.0, 45.0] {
@@ -256,7 +256,7 @@ test "in a crowd, no gold heart or badge is painted over a face" {
 test "the good match that's in sight wears a gold heart" {
   set_time_limit(2m)
   var twins = Twins()
-  twins.wait_for("a good moment", party => party.is_good_moment())
+  twins.wait_for("a gold gaze", party => party.gaze().is_gold)
   :guest(seen) = twins.party.floor.first_in_sight(twins.party.floor.nearest_guest())
     else panic("a good match is a guest")
   expect hex(twins.color_at(twins.heart_place(seen), height: 14.0)) == "#ffd640"
@@ -272,7 +272,7 @@ test "after a pause, the room shows a good match as soon as the words do" {
 
   expect becomes_true(30s, () => twins.tab.is_visible("Sees a good match"))
   for _ in 0..300 {
-    if twins.party.is_good_moment() { break }
+    if twins.party.gaze().is_gold { break }
     for _ in 0..6 { twins.party.step() }
   }
 

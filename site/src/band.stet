@@ -31,9 +31,9 @@ task keep_the_beat {
   }
 }
 
-// The ear is quicker than the eye, so a good moment is heard as well as seen.
-task announce_good_moment {
-  run while @is_underway and game.party.is_good_moment()
+// The ear is quicker than the eye, so a gold gaze is heard as well as seen.
+task announce_gold_gaze {
+  run while @is_underway and game.party.gaze().is_gold
 
   sound.ping()
 }

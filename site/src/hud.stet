@@ -46,15 +46,12 @@ pub view Verdict(ending: Ending) {
 
 // The names on either side of the button say what pressing it would do.
 pub view Controls() {
-  live guest = game.party.floor.nearest_guest()
-  live seen = game.party.floor.first_in_sight(@guest)
-  live is_good = game.party.is_good_moment()
-  live stake = game.party.wish_at_stake()
+  live gaze = game.party.gaze()
 
-  <div class="controls" class.good={@is_good}>
+  <div class="controls" class.good={@gaze.is_gold}>
     <p>
       <small>"Nearest guest"</small>
-      <span id="nearest">{capitalized(name_of(game.party, :guest(@guest)))}</span>
+      <span id="nearest">{capitalized(name_of(game.party, :guest(@gaze.guest)))}</span>
     </p>
     // Timing is the whole game, so a pointer acts as it goes down. A click with no count is a
     // key's.
@@ -68,10 +65,10 @@ pub view Controls() {
     </button>
     <p>
       <small>
-        if @is_good { "Sees a good match" } else { "Is looking at" }
+        if @gaze.is_gold { "Sees a good match" } else { "Is looking at" }
       </small>
-      <span id="seen">{capitalized(name_of(game.party, @seen))}</span>
-      if @stake is some(effect) {
+      <span id="seen">{capitalized(name_of(game.party, @gaze.seen))}</span>
+      if @gaze.stake is some(effect) {
         <strong id="stake" class={effect.name}>
           <Icon name={if effect == :grants { icons.check } else { icons.x }}/>
           if effect == :grants { "Would grant a wish" } else { "Would spoil a wish" }

@@ -34,8 +34,8 @@ fn press(edit party: Party, character: Character) -> Thing {
 // With seed 3, the Widow's gold gaze on Mr. Dactyl ends at 2.9.
 test "a press up to a quarter of a second late takes the gold gaze, and grants its wish" {
   var party = party_at(:vicarage, 3, each(2.9, 3.1, 3.15))
-  expect in_sight(party) == :wallpaper and party.wish_at_stake() is none
-  expect not party.is_good_moment()
+  expect in_sight(party) == :wallpaper and party.gaze().stake is none
+  expect not party.gaze().is_gold
   expect press(edit party, :widow) == named(party, :poet)
   expect granted(party) == [true] and party.drops_left() == 9
 }
@@ -58,14 +58,14 @@ test "a late press takes the latest gold gaze, and not the furniture that's in s
 }
 
 test "a gaze that's gold again is taken, even if the one before would have granted a wish" {
-  expect party_at(:vicarage, 5, 3.0).wish_at_stake() == Effect.grants
+  expect party_at(:vicarage, 5, 3.0).gaze().stake == Effect.grants
   var party = party_at(:vicarage, 5, 3.2)
-  expect party.is_good_moment()
+  expect party.gaze().is_gold
   expect press(edit party, :bishop) == named(party, :widow) and granted(party) == [false]
 }
 
 test "a late press spoils the wish that its gaze said it would" {
-  expect party_at(:soiree, 33, 2.75).wish_at_stake() == Effect.spoils
+  expect party_at(:soiree, 33, 2.75).gaze().stake == Effect.spoils
   var party = party_at(:soiree, 33, 2.95)
   expect in_sight(party) == :prop(:clock) and granted(party) == [false, true]
   expect press(edit party, :soprano) == named(party, :widow) and granted(party) == [false, false]
@@ -115,7 +115,7 @@ test "a press isn't late if the one that the gold gaze was on is now hidden" {
 test "the allowance ends with the night" {
   var party = party_at(:vicarage, 3, 2.0)
   set_clock(edit party, party.ball.seconds - 0.95)
-  while goes_on(edit party) and party.is_good_moment() {}
+  while goes_on(edit party) and party.gaze().is_gold {}
   var late = copy party
   expect in_sight(late) == :wallpaper and press(edit late, :widow) == named(party, :poet)
   while goes_on(edit party) {}
@@ -129,8 +129,8 @@ fn frame(party: Party) -> Frame {
   Frame {
     guest: party.floor.nearest_guest(),
     seen: in_sight(party),
-    is_gold: party.is_good_moment(),
-    stake: party.wish_at_stake(),
+    is_gold: party.gaze().is_gold,
+    stake: party.gaze().stake,
   }
 }
 

@@ -19,6 +19,10 @@ part proofs/forgiving
 // A press is forgiven for this long after a gold gaze ends.
 const allowance_seconds = 0.25
 
+// What the player is shown: the nearest `guest`, and what's first in their sight. It `is_gold` if
+// that's a good match, and `stake` is what falling for it would do for the hostess.
+pub data Gaze { guest: Int, seen: Thing, is_at_tray: Bool, is_gold: Bool, stake: Effect? }
+
 // `ends` is when the gaze ended, or will end if it lasts no longer.
 type GoldGaze { guest: Int, other: Int, ends: F64 }
 
@@ -55,7 +59,7 @@ pub type Party {
   claim every guest, crush in @hearts.crushes { crush == history(@splashes, guest).last() }
   // The hints are never out of date, and nor is the gaze that a late press would take.
   claim matchmaking.is_advice_for(@good_matches, @hearts)
-  claim if @latest_gold is some(gaze) { matchmaking.would_help(@hearts, gaze.guest, gaze.other) }
+  claim if @latest_gold is some(gold) { matchmaking.would_help(@hearts, gold.guest, gold.other) }
   // No guest is named in two wishes, and there's a ring of the whole party that grants them all.
   claim wishes.name_different_guests(@wishes, @ball.guest_count)
   claim wishes.can_all_be_granted(@wishes, @ball.guest_count)
@@ -112,15 +116,16 @@ pub fn Party.splash(edit self) -> Splash? {
   claim if result is some(splash) { @floor.is_first_in_sight(splash.guest, splash.thing) }
 
   // After a late press the guest has looked back. Otherwise nobody has stirred.
-  claim if result is some(splash) and old @late_match() is some(other) {
-    splash.thing == :guest(other) and identical(@floor, (old @floor).with_look(splash.guest, other))
+  claim if result is some(splash) and old @looking_back() is not none {
+    old @latest_gold is some(gold)
+      and splash.thing == :guest(gold.other)
+      and identical(@floor, (old @floor).with_look(splash.guest, gold.other))
   } else {
     identical(@floor, old @floor)
   }
 
   // Whoever presses on gold or on a tick gets what they were shown, whatever came just before.
-  claim if result is some(splash)
-      and (old @is_good_moment() or old @wish_at_stake() == Effect.grants) {
+  claim if result is some(splash) and (old @gaze().is_gold or old @gaze().stake == Effect.grants) {
     (old @floor).is_first_in_sight(splash.guest, splash.thing)
   }
 
@@ -136,23 +141,22 @@ pub fn Party.splash(edit self) -> Splash? {
   }
 
   claim if result is some(splash) { identical(@splashes, old @splashes + [splash]) }
-  claim if result is not none and (old @is_good_moment() or old @late_match() is not none) {
+  claim if result is not none and (old @gaze().is_gold or old @looking_back() is not none) {
     matchmaking.splashes_needed(@hearts) < matchmaking.splashes_needed(old @hearts)
   }
 
   // For the guest at the tray, what was said of the wishes is just what comes about.
   claim if result is some(splash)
       and old @rounds.guest_at_tray() == splash.guest
-      and old @late_match() is none {
-    (old @wish_at_stake() == Effect.grants)
-        == wishes.is_newly_granted(@wishes, old @hearts, @hearts)
-      and (old @wish_at_stake() == Effect.spoils)
+      and old @looking_back() is none {
+    (old @gaze().stake == Effect.grants) == wishes.is_newly_granted(@wishes, old @hearts, @hearts)
+      and (old @gaze().stake == Effect.spoils)
         == wishes.is_newly_granted(@wishes, @hearts, old @hearts)
   }
 
   if @ending is not none { return none }
   guest = @floor.nearest_guest()
-  if @late_match() is some(other) { @floor = @floor.with_look(guest, other) }
+  if @looking_back() is some(turned) { @floor = turned }
   splash = Splash { guest, thing: @floor.first_in_sight(guest), seconds: @seconds }
   @latest_gold = none
   @hearts.fall_for(guest, splash.thing)
@@ -172,10 +176,10 @@ pub fn Party.step(edit self) {
   claim identical(@wishes, old @wishes)
 
   // Only a gold gaze is remembered, and only the latest.
-  claim if @is_good_moment() {
-    @latest_gold is some(gaze)
-      and @is_showing(gaze)
-      and identical(gaze.ends, @seconds + step_seconds)
+  claim if @gaze().is_gold {
+    @latest_gold is some(gold)
+      and @is_showing(gold)
+      and identical(gold.ends, @seconds + step_seconds)
   } else {
     identical(@latest_gold, old @latest_gold)
   }
@@ -186,68 +190,77 @@ pub fn Party.step(edit self) {
   footwork.make_room(edit @floor)
   @rounds.step(edit @floor, @good_matches, @wishes, @hearts, @ball.glance)
   if @ending is none and @seconds >= @ball.seconds { @ending = :dawn }
-  if @gold_gaze() is some(gaze) { @latest_gold = gaze }
+
+  // A gold gaze is kept for a late press, and there can only be one at the tray.
+  if @rounds.guest_at_tray() is none { return }
+  gaze = @gaze()
+  if gaze.is_gold and gaze.seen is :guest(other) {
+    @latest_gold = GoldGaze { guest: gaze.guest, other, ends: @seconds + step_seconds }
+  }
 }
 
-// Says whether the guest at the tray is looking at a good match. A splash in passing may do as
+// Only the guest at the tray gets gold, or a word on the wishes. A splash in passing may do as
 // well, but the chance is gone too soon to be worth pointing out.
-pub fn Party.is_good_moment(self) -> Bool {
-  spec nearest = @floor.nearest_guest()
-  claim result
-    == (@rounds.guest_at_tray() == nearest
-      and @floor.first_in_sight(nearest) is :guest(other)
-      and matchmaking.would_help(@hearts, nearest, other))
+pub fn Party.gaze(self) -> Gaze {
+  claim result.guest == @floor.nearest_guest()
+    and result.seen == @floor.first_in_sight(result.guest)
+  claim result.is_at_tray == (@rounds.guest_at_tray() == result.guest)
+  claim result.is_gold
+    == (result.is_at_tray
+      and result.seen is :guest(other)
+      and matchmaking.would_help(@hearts, result.guest, other))
 
-  @gold_gaze() is not none
-}
-
-fn Party.gold_gaze(self) -> GoldGaze? {
-  guest = try @rounds.guest_at_tray()
-  if @floor.nearest_guest() != guest { return none }
-  :guest(other) = @floor.first_in_sight(guest) else return none
-  if not @good_matches[guest].has(other) { return none }
-  GoldGaze { guest, other, ends: @seconds + step_seconds }
-}
-
-// Says what splashing the guest at the tray would do for the hostess, whether or not it's a good
-// moment.
-pub fn Party.wish_at_stake(self) -> Effect? {
   guest = @floor.nearest_guest()
-  if @rounds.guest_at_tray() != guest { return none }
+  seen = @floor.first_in_sight(guest)
+  is_at_tray = @rounds.guest_at_tray() == guest
+  Gaze {
+    guest,
+    seen,
+    is_at_tray,
+    is_gold: is_at_tray and seen is :guest(other) and @good_matches[guest].has(other),
+    stake: if is_at_tray { @effect_on_wishes(guest, seen) } else { none },
+  }
+}
+
+// Says what it would do for the hostess if a guest fell for a thing.
+fn Party.effect_on_wishes(self, guest: Int, thing: Thing) -> Effect? {
+  proved require 0 <= guest < @hearts.crushes.size
+  proved require if thing is :guest(other) { other != guest and 0 <= other < @hearts.crushes.size }
+
   wish = try @wishes.first_where(wish => wish.names(guest))
   var after = copy @hearts
-  after.fall_for(guest, @floor.first_in_sight(guest))
+  after.fall_for(guest, thing)
   if wish.is_granted(after) == wish.is_granted(@hearts) { return none }
   if wish.is_granted(after) { :grants } else { :spoils }
 }
 
-// The gaze is gold just now, and is first in that guest's sight.
-spec fn Party.is_showing(self, gaze: GoldGaze) -> Bool {
-  @is_good_moment()
-    and gaze.guest == @floor.nearest_guest()
-    and @floor.first_in_sight(gaze.guest) == :guest(gaze.other)
+// This is the gaze that's gold just now.
+spec fn Party.is_showing(self, gold: GoldGaze) -> Bool {
+  @gaze().is_gold and @gaze().guest == gold.guest and @gaze().seen == :guest(gold.other)
 }
 
-// If a press now would be late, this gives the one that the gold gaze was on.
-fn Party.late_match(self) -> Int? {
+// If a press now would be late, this gives the room with the guest turned to look back.
+fn Party.looking_back(self) -> Floor? {
   claim (result is not none)
-    == (@latest_gold is some(gaze)
-      and gaze.guest == @floor.nearest_guest()
-      and @seconds - gaze.ends <= 0.25 + step_seconds / 2.0
-      and not @is_good_moment()
-      and @wish_at_stake() != Effect.grants
-      and @floor.with_look(gaze.guest, gaze.other).first_in_sight(gaze.guest) == :guest(gaze.other))
-  claim if result is not none { result == @latest_gold?.other }
+    == (@latest_gold is some(gold)
+      and gold.guest == @floor.nearest_guest()
+      and @seconds - gold.ends <= 0.25 + step_seconds / 2.0
+      and not @gaze().is_gold
+      and @gaze().stake != Effect.grants
+      and @floor.with_look(gold.guest, gold.other).first_in_sight(gold.guest) == :guest(gold.other))
+  claim if result is some(turned) and @latest_gold is some(gold) {
+    identical(turned, @floor.with_look(gold.guest, gold.other))
+  }
 
-  gaze = try @latest_gold
-  if gaze.guest != @floor.nearest_guest() { return none }
+  gold = try @latest_gold
 
   // The extra half step keeps rounding from deciding the last moment.
-  is_soon_enough = @seconds - gaze.ends <= allowance_seconds + step_seconds / 2.0
-  if not is_soon_enough or @is_good_moment() or @wish_at_stake() == Effect.grants { return none }
-  looking_back = @floor.with_look(gaze.guest, gaze.other)
-  if looking_back.first_in_sight(gaze.guest) != :guest(gaze.other) { return none }
-  gaze.other
+  is_soon_enough = @seconds - gold.ends <= allowance_seconds + step_seconds / 2.0
+  if not is_soon_enough { return none }
+  now = @gaze()
+  if now.guest != gold.guest or now.is_gold or now.stake == Effect.grants { return none }
+  turned = @floor.with_look(gold.guest, gold.other)
+  if turned.first_in_sight(gold.guest) == :guest(gold.other) { turned } else { none }
 }
 
 pub fn Party.drops_left(self) -> Int {

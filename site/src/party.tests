@@ -92,8 +92,8 @@ test "a splash at the tray grants or spoils a wish just when that was said" {
     splash = after.splash() else break
     gain = granted(after).count(is_so => is_so) - granted(party).count(is_so => is_so)
     is_at_tray = party.rounds.guest_at_tray() == splash.guest
-    expect (party.wish_at_stake() == Effect.grants) == (is_at_tray and gain > 0)
-    expect (party.wish_at_stake() == Effect.spoils) == (is_at_tray and gain < 0)
-    if party.is_good_moment() { party = after }
+    expect (party.gaze().stake == Effect.grants) == (is_at_tray and gain > 0)
+    expect (party.gaze().stake == Effect.spoils) == (is_at_tray and gain < 0)
+    if party.gaze().is_gold { party = after }
   }
 }

@@ -34,7 +34,7 @@ test "a guest who's fallen for the wrong one gets a tick within a minute, and a 
   (guest, other) = (lettered(party, 'A'), lettered(party, 'B'))
   expect party.roster[guest] == admirer and party.roster[other] == beloved
   deadline = party.seconds + 60.0
-  while party.wish_at_stake() != Effect.grants {
+  while party.gaze().stake != Effect.grants {
     expect goes_on(edit party) and party.seconds <= deadline
   }
 
@@ -60,7 +60,7 @@ fn owed_guests(party: Party) -> List<Int> {
 // That's a tick, unless two enemies adore each other. No one splash grants that wish, so there it's
 // a look at anything else from the tray.
 fn is_second_chance(party: Party) -> Bool {
-  if party.wish_at_stake() == Effect.grants { return true }
+  if party.gaze().stake == Effect.grants { return true }
   guest = party.rounds.guest_at_tray() else return false
   beloved = party.hearts.sweetheart(guest) else return false
   party.wishes.any(wish => wish.kind == :feud and wish.names(guest) and wish.names(beloved))
@@ -92,7 +92,7 @@ fn after_stray_presses(ball: Ball, seed: Int) -> Party {
   var party = Party(ball, seed), rng = random.stream(seed, 2)
   for time in List.filled_by(1 + rng.below(3), _ => 29.0 * rng.float()).sorted() {
     is_blind = rng.below(2) == 0
-    while party.seconds < time or not (is_blind or party.is_good_moment() or party.seconds > 29.0) {
+    while party.seconds < time or not (is_blind or party.gaze().is_gold or party.seconds > 29.0) {
       party.step()
     }
 
@@ -179,7 +179,7 @@ test "two enemies who adore each other get no tick for as long as that lasts" {
   enemies = party.hearts.ring()
   expect enemies.sorted() == [lettered(party, 'C'), lettered(party, 'D')].sorted()
   while goes_on(edit party) {
-    if enemies.has(party.floor.nearest_guest()) { expect party.wish_at_stake() is none }
+    if enemies.has(party.floor.nearest_guest()) { expect party.gaze().stake is none }
   }
 }
 

@@ -9,12 +9,12 @@ import ./testing/rings { search_for_ring }
 import ./things { Thing }
 import ./vector { turn_toward }
 
-// Plays as a person would, who presses a little while after the moment looks good. They hold back
+// Plays as a person would, who presses a little while after the gaze turns gold. They hold back
 // only if it passes soon enough for them to notice. One who `is_choosy` has the rosette in mind.
 fn play(edit party: Party, reaction: F64, seed: Int, is_choosy: Bool = false) {
   var rng = random.new(seed), passed_up = Set<List<Thing?>>()
   while goes_on(edit party) {
-    if not party.is_good_moment() { continue }
+    if not party.gaze().is_gold { continue }
     if is_choosy {
       var after = copy party
       _ = after.splash()
@@ -25,7 +25,7 @@ fn play(edit party: Party, reaction: F64, seed: Int, is_choosy: Bool = false) {
     }
 
     var delay = reaction * (0.7 + 0.6 * rng.float())
-    while delay > 0.0 and (party.is_good_moment() or delay < reaction * 0.6) {
+    while delay > 0.0 and (party.gaze().is_gold or delay < reaction * 0.6) {
       party.step()
       delay -= step_seconds
     }
@@ -145,16 +145,16 @@ test "he comes back for a guest who's been left courting something" {
   expect party.ending == Ending.ring_closed and party.seconds < 90.0
 }
 
-test "a splash at a good moment always brings the ring one splash closer" {
+test "a splash on a gold gaze always brings the ring one splash closer" {
   var party = Party(each(Ball.all), each(0..4))
   while goes_on(edit party) {
     // Some wild splashes make rivals and small loops to untangle.
-    is_good = party.is_good_moment()
+    is_gold = party.gaze().is_gold
     is_wild = party.splashes.size < 4 and party.seconds > F64(party.splashes.size)
-    if not is_good and not is_wild { continue }
+    if not is_gold and not is_wild { continue }
     needed = search_for_ring(party.hearts.crushes)
     _ = party.splash()
-    if is_good { expect search_for_ring(party.hearts.crushes) == needed - 1 }
+    if is_gold { expect search_for_ring(party.hearts.crushes) == needed - 1 }
   }
 }
 
@@ -171,12 +171,12 @@ test "he stops for an admirer who's running along behind him" {
   expect offers >= 6
 }
 
-test "nobody has to wait half a minute for a good moment that's long enough to take" {
+test "nobody has to wait half a minute for a gold gaze that's long enough to take" {
   set_time_limit(2m)
-  var party = Party(each(Ball.all), each(0..12)), good_steps = 0
+  var party = Party(each(Ball.all), each(0..12)), gold_steps = 0
   while goes_on(edit party) {
-    good_steps = if party.is_good_moment() { good_steps + 1 } else { 0 }
-    if good_steps == 18 { _ = party.splash() }
+    gold_steps = if party.gaze().is_gold { gold_steps + 1 } else { 0 }
+    if gold_steps == 18 { _ = party.splash() }
     expect_all_in_the_room(party.floor)
     expect party.seconds - (party.splashes.last()?.seconds else 0.0) < 30.0
   }

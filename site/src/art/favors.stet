@@ -5,7 +5,7 @@ import browser
 import ../party { Party }
 import ../vector { Vector }
 import ./badges { Badge, badge_of }
-import ./gaze { good_tint }
+import ./gaze { gold_tint }
 import ./pen { Pen, at, cream, heart_outline, ink, line, shape }
 
 const chin_height = 31.0
@@ -34,7 +34,7 @@ fn draw_gold_heart(pen: Pen, party: Party, guest: Int) {
     Vector {},
     () => {
       line(pen, if is_seen { cream } else { ink }, 4.0, heart_outline)
-      shape(pen, "rgb({good_tint})", heart_outline)
+      shape(pen, "rgb({gold_tint})", heart_outline)
     },
     size: if is_seen { 1.4 } else { 0.85 },
   )

@@ -8,7 +8,7 @@ import ../wishes { Effect }
 import ./camera { Camera }
 import ./pen { Pen, at, dot, ink, line, shape }
 
-pub const good_tint = "255 214 64"
+pub const gold_tint = "255 214 64"
 const other_tint = "200 220 255"
 
 // A gaze with a wish at stake carries a tick or a cross, and is gold or not just as it would be.
@@ -22,21 +22,19 @@ table sign(effect: Effect) -> Sign {
 // The beam lies on the floor, so it's drawn before anything that stands there. Its arrow is drawn
 // again afterward with `is_overlay`, faintly, so that a crowd can't hide it.
 pub fn draw_beam(pen: Pen, camera: Camera, party: Party, is_overlay: Bool = false) {
-  guest = party.floor.nearest_guest()
-  viewer = party.floor.guests[guest]
-  seen = party.floor.first_in_sight(guest)
-  length =
-    party.floor.sight_distance(guest, seen) else distance_to_wall(viewer.position, viewer.facing)
-  is_good = party.is_good_moment()
-  tint = if is_good { good_tint } else { other_tint }
+  gaze = party.gaze()
+  viewer = party.floor.guests[gaze.guest]
+  length = party.floor.sight_distance(gaze.guest, gaze.seen)
+    else distance_to_wall(viewer.position, viewer.facing)
+  tint = if gaze.is_gold { gold_tint } else { other_tint }
 
   pen.save()
   pen.scale(1.0, camera.tilt)
-  if party.rounds.guest_at_tray() != guest { pen.global_alpha = 0.45 }
+  if not gaze.is_at_tray { pen.global_alpha = 0.45 }
   if is_overlay {
     pen.global_alpha = pen.global_alpha * 0.6
   } else {
-    if party.floor.disc_of(seen) is some(disc) {
+    if party.floor.disc_of(gaze.seen) is some(disc) {
       spotlight(pen, tint, disc.center, disc.radius + 12.0)
     }
 
@@ -45,8 +43,8 @@ pub fn draw_beam(pen: Pen, camera: Camera, party: Party, is_overlay: Bool = fals
     at(pen, viewer.position, () => shape(pen, "rgb({tint} / 0.28)", cone), lean: viewer.facing)
   }
 
-  at(pen, viewer.position, () => draw_arrow(pen, tint, length, is_good), lean: viewer.facing)
-  if party.wish_at_stake() is some(effect) {
+  at(pen, viewer.position, () => draw_arrow(pen, tint, length, gaze.is_gold), lean: viewer.facing)
+  if gaze.stake is some(effect) {
     middle = viewer.position + Vector.polar(viewer.facing, (length + person_radius) / 2.0)
     pen.scale(1.0, 1.0 / camera.tilt)
     at(pen, camera.project(middle), () => draw_sign(pen, sign(effect)))
@@ -66,11 +64,11 @@ fn distance_to_wall(eye: Vector, facing: F64) -> F64 {
 }
 
 // A good match makes the line solid as well as gold, for those who can't tell the colors apart.
-fn draw_arrow(pen: Pen, tint: Str, length: F64, is_good: Bool) {
+fn draw_arrow(pen: Pen, tint: Str, length: F64, is_gold: Bool) {
   tip = max(length - 10.0, 44.0)
   shape(pen, "rgb({tint})", "M{tip} 0l-16-11v22Z")
-  if not is_good { pen.set_line_dash([2.0, 11.0]) }
-  line(pen, "rgb({tint})", if is_good { 6.0 } else { 4.0 }, "M30 0H{tip - 14.0}")
+  if not is_gold { pen.set_line_dash([2.0, 11.0]) }
+  line(pen, "rgb({tint})", if is_gold { 6.0 } else { 4.0 }, "M30 0H{tip - 14.0}")
 }
 
 fn spotlight(pen: Pen, tint: Str, center: Vector, radius: F64) {
