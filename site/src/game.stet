@@ -1,11 +1,10 @@
 // The state of the page, and all that can change it.
 import router
-import storage
 import ./demo
-import ./diary { Diary, Rating, Rosettes }
 import ./footwork { step_seconds }
 import ./matchmaking { splashes_needed }
 import ./party { Ending, Party }
+import ./saves
 import ./season { Ball }
 import ./sound
 
@@ -15,16 +14,6 @@ pub type Phase = inviting | greeting | playing | paused | morning
 
 pub var phase = Phase.inviting
 pub var party = demo.new_party(new_seed())
-
-// Each win is saved twice. Older games read and write only the first place, and only the second
-// outlasts a browser that's killed. The player has the best of both.
-live saved_diary = storage.slot("diary", Diary {})
-live lasting_diary = storage.slot("lasting-diary", Diary {}, area: :unsent)
-pub live progress = @saved_diary.value.merged_with(@lasting_diary.value)
-
-live saved_rosettes = storage.slot("rosettes", Rosettes {})
-live lasting_rosettes = storage.slot("lasting-rosettes", Rosettes {}, area: :unsent)
-pub live rosettes = @saved_rosettes.value.merged_with(@lasting_rosettes.value)
 
 // This is true on the night that earns the last of the five rosettes.
 pub var has_farewell = false
@@ -95,23 +84,7 @@ pub fn splash() {
   sound.splash(splashes_needed(@party.hearts) < needed)
 
   // A win is saved at once, in case the player doesn't stay for the paper.
-  if @party.rating() > 0 { save_hearts(@party.ball, @party.rating()) }
-  if @party.earns_rosette() { @has_farewell = save_rosette(@party.ball) }
-}
-
-fn save_hearts(ball: Ball, rating: Rating) {
-  @saved_diary.change(it => it.record(ball, rating))
-  @lasting_diary.change(it => it.record(ball, rating))
-}
-
-// Returns true if this is the rosette that completes the season.
-fn save_rosette(ball: Ball) -> Bool {
-  lasting = copy @lasting_rosettes.value
-  _ = @lasting_rosettes.change(it => it.award(ball))
-  @saved_rosettes.change(it => {
-    it = it.merged_with(lasting)
-    it.award(ball)
-  })
+  if @party.rating() > 0 { @has_farewell = saves.save_win(@party) }
 }
 
 // Moves the party on by the milliseconds since the last frame.

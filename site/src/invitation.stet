@@ -2,10 +2,11 @@
 import widgets/shortcuts { KeyCaps }
 import ./game
 import ./rating { RatingHearts, Rosette }
+import ./saves
 import ./season { Ball }
 
 pub view Invitation() {
-  live suggested = game.progress.suggestion(game.rosettes)
+  live suggested = saves.diary.suggestion(saves.rosettes)
 
   <section class="invitation">
     <h1><small>"Smitten with the "</small>"Coat Rack"</h1>
@@ -33,15 +34,15 @@ pub view Invitation() {
       "Play {@suggested.title}"
     </button>
     <nav aria-label="The season">
-      <h2 class.complete={game.rosettes.is_complete()}>
-        if game.rosettes.is_complete() { "The season is complete" } else { "The season" }
+      <h2 class.complete={saves.rosettes.is_complete()}>
+        if saves.rosettes.is_complete() { "The season is complete" } else { "The season" }
       </h2>
       for ball in Ball.all {
         <button class="plain ball" on.click={game.start(ball)}>
           <span>{ball.title}</span>
           <small>"{ball.guest_count} guests"</small>
-          <RatingHearts rating={game.progress.best(ball)}/>
-          <Rosette is_earned={game.rosettes.has(ball)}/>
+          <RatingHearts rating={saves.diary.best(ball)}/>
+          <Rosette is_earned={saves.rosettes.has(ball)}/>
         </button>
       }
     </nav>
