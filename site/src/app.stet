@@ -9,8 +9,8 @@ import ./interval { Interval }
 import ./invitation { Invitation }
 import ./keys
 import ./paper { Paper }
+import ./presses
 import ./sound
-import ./touches
 
 type Shortcut = splash | pause | mute
 
@@ -37,13 +37,6 @@ fn press_key(event: KeyEvent) {
   }
 }
 
-// A finger or a pen that lands on the room may be about to scroll or zoom, so it splashes only as
-// it lifts. If the browser has taken it over by then, it's canceled instead.
-fn press_room(event: PointerEvent) {
-  if event.button != 0 { return }
-  if touches.can_scroll(event) { touches.land(event) } else { game.splash() }
-}
-
 // On a phone, the list of balls and the dance card can leave the page scrolled down.
 task show_the_room {
   run while game.phase == :playing
@@ -57,13 +50,13 @@ view Page() {
     class="game dark"
     class.inviting={game.phase == :inviting}
     on.keydown={press_key(event)}
-    on.mount={touches.watch_scrolling()}
+    on.mount={presses.watch_scrolling()}
   >
     <div
       class="stage"
-      on.pointerdown={press_room(event)}
-      on.pointerup={if touches.lift(event) { game.splash() }}
-      on.pointercancel={_ = touches.lift(event)}
+      on.pointerdown={if presses.land_on_room(event) { game.splash() }}
+      on.pointerup={if presses.lift_from_room(event) { game.splash() }}
+      on.pointercancel={presses.cancel(event)}
     >
       <Ballroom/>
     </div>

@@ -4,6 +4,7 @@ import ./demo
 import ./footwork { step_seconds }
 import ./matchmaking { splashes_needed }
 import ./party { Ending, Party }
+import ./presses
 import ./saves
 import ./season { Ball }
 import ./sound
@@ -31,13 +32,13 @@ pub fn start(ball: Ball) {
   sound.wake()
   open_room(Party(ball, new_seed()))
   @phase = :greeting
-  settle()
+  presses.settle()
 }
 
 pub fn go_on() {
-  if @phase != :greeting or settle.running { return }
+  if @phase != :greeting or presses.is_settling() { return }
   @phase = :playing
-  settle()
+  presses.settle()
 }
 
 pub fn show_invitation() {
@@ -52,7 +53,7 @@ pub fn pause() {
 pub fn resume() {
   if @phase != :paused { return }
   @phase = :playing
-  settle()
+  presses.settle()
 }
 
 // The night shouldn't slip away while the player is in another window.
@@ -69,16 +70,8 @@ fn open_room(take fresh: Party) {
   @has_farewell = false
 }
 
-// No press counts while this runs, or the second half of a double click would spill a drop, or
-// throw away the hostess's card.
-action settle() {
-  restart if running
-
-  await sleep(400ms)
-}
-
 pub fn splash() {
-  if @phase != :playing or settle.running { return }
+  if @phase != :playing or presses.is_settling() { return }
   needed = splashes_needed(@party.hearts)
   if @party.splash() is none { return }
   sound.splash(splashes_needed(@party.hearts) < needed)

@@ -4,7 +4,7 @@ import ./game
 import ./matchmaking
 import ./party { Ending }
 import ./portrait { Portrait }
-import ./touches
+import ./presses
 import ./wish_list { WishList }
 import ./words { capitalized, minutes_and_seconds, name_of }
 
@@ -53,13 +53,11 @@ pub view Controls() {
       <small>"Nearest guest"</small>
       <span id="nearest">{capitalized(name_of(game.party, :guest(@gaze.guest)))}</span>
     </p>
-    // Timing is the whole game, so a pointer acts as it goes down. A click with no count is a
-    // key's.
     <button
       id="splash"
       autofocus={game.phase != :greeting}
-      on.pointerdown={if event.button == 0 and not touches.stops_a_glide(event) { game.splash() }}
-      on.click={if event.click_count == 0 { game.splash() }}
+      on.pointerdown={if presses.land_on_button(event) { game.splash() }}
+      on.click={if presses.is_from_key(event.click_count) { game.splash() }}
     >
       "Splash"
     </button>

@@ -7,45 +7,19 @@ import ./game
 import ./gossip
 import ./keys
 import ./portrait { Portrait }
+import ./presses
 import ./rating { RatingHearts, Rosette }
 import ./season { Ball }
 import ./words { capitalized }
 
 pub view Paper() {
-  // The player may still be tapping where Splash was, so the first press to count is one that
-  // begins after a lull.
-  var do_presses_count = false
-
-  action lull() {
-    restart if running
-
-    await sleep(400ms)
-  }
-
-  // These hear a press before any button does. A click with no count is a key's.
-  fn ignore_early_presses(paper: HTMLElement) {
-    lull()
-    paper.on_pointerdown(
-      _ => if lull.running { lull() } else { @do_presses_count = true },
-      capture: true,
-    )
-    paper.on_mousedown(event => if not @do_presses_count { event.prevent_default() }, capture: true)
-    paper.on_click(
-      event => if not @do_presses_count and event.detail > 0 {
-        event.stop_propagation()
-        lull()
-      },
-      capture: true,
-    )
-  }
-
   // The focus starts on the headline, so that one press too many doesn't skip the paper.
   <dialog.AlertDialog
     class="paper light"
     aria-label="The Morning Tattler"
     on.close={game.show_invitation()}
     on.keydown={keys.ignore_repeat(event)}
-    on.mount={ignore_early_presses(element)}
+    on.mount={presses.wait_for_lull(element)}
   >
     <article>
       <header>
