@@ -1,5 +1,4 @@
 import icons { Icon }
-import widgets/shortcuts
 import ./ballroom { Ballroom }
 import ./band { SoundButton }
 import ./game
@@ -10,32 +9,6 @@ import ./invitation { Invitation }
 import ./keys
 import ./paper { Paper }
 import ./presses
-import ./sound
-
-type Shortcut = splash | pause | mute
-
-live commands = [
-  shortcuts.Command { id: Shortcut.splash, label: "Splash", keys: "space" },
-  shortcuts.Command { id: Shortcut.pause, label: "Pause", keys: "p" },
-  shortcuts.Command { id: Shortcut.pause, label: "Pause", keys: "escape" },
-  shortcuts.Command { id: Shortcut.mute, label: "Turn sound on or off", keys: "m" },
-]
-
-var listener = shortcuts.Listener()
-
-fn press_key(event: KeyEvent) {
-  keys.ignore_repeat(event)
-  if game.phase != :playing { return }
-  shortcut = @listener.press(event, @commands) else return
-
-  // A key that's held down would empty the glass in a moment.
-  if event.repeat { return }
-  match shortcut {
-    :splash => game.splash()
-    :pause => game.pause()
-    :mute => sound.toggle()
-  }
-}
 
 // On a phone, the list of balls and the dance card can leave the page scrolled down.
 task show_the_room {
@@ -49,7 +22,7 @@ view Page() {
   <main
     class="game dark"
     class.inviting={game.phase == :inviting}
-    on.keydown={press_key(event)}
+    on.keydown={keys.press(event, :playing)}
     on.mount={presses.watch_scrolling()}
   >
     <div

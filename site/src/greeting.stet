@@ -1,22 +1,9 @@
 // The hostess's card, which opens each night.
 import widgets/dialog
-import widgets/shortcuts
 import ./game
 import ./keys
-import ./sound
 import ./wish_list { WishList }
 import ./words { capitalized, hostess }
-
-// Space goes on as it goes down, wherever the focus is, just as it splashes in play.
-fn press_key(event: KeyEvent) {
-  keys.ignore_repeat(event)
-  if event.repeat { return }
-  if shortcuts.keys_of(event) == "m" { sound.toggle() }
-  if shortcuts.keys_of(event) == "space" {
-    event.prevent_default()
-    game.go_on()
-  }
-}
 
 // A click anywhere goes on too, since the card stands where the room would be pressed.
 pub view Greeting() {
@@ -25,7 +12,7 @@ pub view Greeting() {
     aria-label="The hostess's card"
     on.close={game.go_on()}
     on.click={game.go_on()}
-    on.keydown={press_key(event)}
+    on.keydown={keys.press(event, :greeting)}
   >
     <header>
       <small>{game.party.ball.title}</small>

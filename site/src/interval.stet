@@ -2,16 +2,7 @@ import widgets/dialog
 import widgets/shortcuts { KeyCaps }
 import ./game
 import ./keys
-import ./sound
 import ./wish_list { WishList }
-
-// Keys don't leave a dialog, so it has to hear the ones that it lists for itself.
-fn press_key(event: KeyEvent) {
-  keys.ignore_repeat(event)
-  if event.repeat { return }
-  if shortcuts.keys_of(event) == "p" { game.resume() }
-  if shortcuts.keys_of(event) == "m" { sound.toggle() }
-}
 
 // This is shown while the game is paused.
 pub view Interval() {
@@ -19,7 +10,7 @@ pub view Interval() {
     class="interval dark"
     aria-label="Paused"
     on.close={game.resume()}
-    on.keydown={press_key(event)}
+    on.keydown={keys.press(event, :paused)}
   >
     <h2>"The band takes a breather"</h2>
     <p>"Splash when the gaze turns gold. Only a closed loop counts toward the ring."</p>

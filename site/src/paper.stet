@@ -13,12 +13,13 @@ import ./season { Ball }
 import ./words { capitalized }
 
 pub view Paper() {
-  // The focus starts on the headline, so that one press too many doesn't skip the paper.
+  // The focus starts on the headline, and taps wait for a lull, so that one press too many doesn't
+  // skip the paper.
   <dialog.AlertDialog
     class="paper light"
     aria-label="The Morning Tattler"
     on.close={game.show_invitation()}
-    on.keydown={keys.ignore_repeat(event)}
+    on.keydown={keys.press(event, :morning)}
     on.mount={presses.wait_for_lull(element)}
   >
     <article>

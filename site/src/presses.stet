@@ -1,5 +1,7 @@
-// Decides whether a key, a click or a touch counts as a press.
+// Decides whether a key, a click or a touch counts as a press. A function here that hears an event
+// returns true if it does.
 import browser
+import widgets/shortcuts
 
 // Presses that are closer together than this are one flurry, such as a double click.
 const settling_time = 400ms
@@ -22,6 +24,16 @@ pub action settle() {
 }
 
 pub fn is_settling() -> Bool { settle.running }
+
+// A key that's held down counts just once. Left alone, the browser would take each repeat of these
+// three as a new press, of whichever button or dialog has the focus by then.
+pub fn key_down(event: KeyEvent) -> Bool {
+  if event.repeat and shortcuts.keys_of(event) is some("space" | "enter" | "escape") {
+    event.prevent_default()
+  }
+
+  not event.repeat
+}
 
 // A button that's worked by a key gets a click too, but one with no count.
 pub fn is_from_key(click_count: Int) -> Bool { click_count == 0 }
